@@ -1,0 +1,42 @@
+// A flower's color and the edge of its petals. Both copies of these genes show, as a blend.
+
+pub type Pigment = white | red | yellow | blue
+
+pub table Hue | label: Str {
+  ivory       | "Ivory"
+  blush       | "Blush"
+  crimson     | "Crimson"
+  primrose    | "Primrose"
+  gold        | "Gold"
+  coral       | "Coral"
+  sky         | "Sky"
+  indigo      | "Indigo"
+  plum        | "Plum"
+  dusk        | "Dusk"
+}
+
+pub table blend(one: Pigment, other: Pigment) -> Hue {
+  :white            | :white            => :ivory
+  :red              | :red              => :crimson
+  :yellow           | :yellow           => :gold
+  :blue             | :blue             => :indigo
+  :white or :red    | :white or :red    => :blush
+  :white or :yellow | :white or :yellow => :primrose
+  :white or :blue   | :white or :blue   => :sky
+  :red or :yellow   | :red or :yellow   => :coral
+  :red or :blue     | :red or :blue     => :plum
+  _                 | _                 => :dusk
+}
+
+claim every one: Pigment {
+  every other: Pigment { blend(one, other) == blend(other, one) }
+}
+
+pub type Cut = smooth | toothed
+pub type Edge = round | pointed | fringed
+
+pub table edge_of(one: Cut, other: Cut) -> Edge {
+  :smooth  | :smooth  => :round
+  :toothed | :toothed => :fringed
+  _        | _        => :pointed
+}
