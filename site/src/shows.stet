@@ -1,0 +1,66 @@
+// The yearly flower show. Every petal on the bench earns a point, and a rosette earns more.
+import ./forms { Form }
+import ./looks { Edge, Hue }
+import ./plant { Plant }
+
+pub const last_year = 10
+pub const rosette_points = 100
+
+pub type Year = Int where 1 <= it <= last_year
+
+// What a plant has to be to win a year's rosette.
+pub type Wish = petals(least: Int) | form(Form) | hue(Hue, least: Int) | edge(Edge, least: Int)
+
+pub table wish_of(year: Year) -> Wish {
+  1    => :petals(40)
+  2    => :hue(:crimson, 0)
+  3    => :form(:double)
+  4    => :petals(60)
+  5    => :hue(:plum, 20)
+  6    => :form(:peony)
+  7    => :edge(:fringed, 40)
+  8    => :form(:golden_heart)
+  9    => :hue(:dusk, 60)
+  else => :form(:centifolia)
+}
+
+pub fn Wish.is_met_by(self, plant: Plant) -> Bool {
+  match self {
+    :petals(least) => plant.petals() >= least
+    :form(form) => plant.form() == form
+    :hue(hue, least) => plant.genome.hue() == hue and plant.petals() >= least
+    :edge(edge, least) => plant.genome.edge() == edge and plant.petals() >= least
+  }
+}
+
+pub fn Wish.label(self) -> Text {
+  match self {
+    :petals(least) => "Any bloom with {least}+ petals"
+    :form(form) => "A {form.label}"
+    :hue(hue, 0) => "Any {hue.name} bloom"
+    :hue(hue, least) => "A {hue.name} bloom with {least}+ petals"
+    :edge(edge, least) => "A {edge.name} bloom with {least}+ petals"
+  }
+}
+
+// The bench as the judges saw it.
+pub data Show { key year: Year, plants: List<Plant> }
+
+pub fn Show.petals(self) -> Int { @plants.sum(plant => plant.petals()) }
+
+// Of the plants that meet the judges' wish, the one with the most petals gets the rosette.
+pub fn Show.winner(self) -> Plant? {
+  claim (result is none) == every plant in @plants { not wish_of(@year).is_met_by(plant) }
+  claim if result is some(plant) { @plants.has(plant) and wish_of(@year).is_met_by(plant) }
+
+  wish = wish_of(@year)
+  @plants.filter(plant => wish.is_met_by(plant)).max_by(plant => plant.petals())
+}
+
+pub fn Show.has_rosette(self) -> Bool { @winner() is not none }
+
+pub fn Show.best(self) -> Plant? { @winner() else @plants.max_by(plant => plant.petals()) }
+
+pub fn Show.points(self) -> Int {
+  @petals() + (if @has_rosette() { rosette_points } else { 0 })
+}
