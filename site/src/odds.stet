@@ -1,0 +1,88 @@
+// What a gardener can work out from two parents, without seeing inside any seedling.
+import ./cross { Cross, is_child }
+import ./forms { Form }
+import ./genome { Genome, bolder, plainer }
+import ./looks { Hue }
+import ./plant { Plant }
+import ./shows { Wish }
+import ./signals { Reach, Signal, ring_count }
+
+// The seeds of one form. `fullest` is the one with the most petals.
+pub data Prospect { key form: Form, percent: Int, fewest_petals: Int, fullest: Plant }
+
+// Each percentage is the chance for a single seed.
+pub data Forecast { prospects: List<Prospect>, hues: List<Hue>, rosette_percent: F64 }
+
+// A bolder copy that a plant may be carrying. At 100 percent it's certain.
+pub data Hunch { signal: Signal, reach: Reach, percent: Int }
+
+pub fn forecast(pairing: Cross, wish: Wish) -> Forecast {
+  seeds = possible_seeds(pairing)
+  Forecast {
+    prospects: Form.all
+      .filter_map(form => prospect(seeds, form))
+      .sorted_by(it => it.fullest.petals()),
+    hues: Hue.all.filter(hue => seeds.any(seed => seed.genome.hue() == hue)),
+    rosette_percent: 100.0 * F64(seeds.count(seed => wish.is_met_by(seed))) / F64(seeds.size),
+  }
+}
+
+fn prospect(seeds: [Plant], form: Form) -> Prospect? {
+  alike = seeds.filter(seed => seed.form() == form)
+  fullest = try alike.max_by(seed => seed.petals())
+  fewest_petals = try alike.map(seed => seed.petals()).min()
+  Prospect { form, percent: percent(alike.size, seeds.size), fewest_petals, fullest }
+}
+
+// Lists the 1,024 equally likely ways in which five genes can be dealt.
+fn possible_seeds(pairing: Cross) -> List<Plant> {
+  (mother, father) = (pairing.mother, pairing.father)
+  var genomes: List<Genome> = [mother]
+  genomes = genomes.flat_map(it => pairs(mother.a, father.a).map(a => Genome { ..it, a }))
+  genomes = genomes.flat_map(it => pairs(mother.b, father.b).map(b => Genome { ..it, b }))
+  genomes = genomes.flat_map(it => pairs(mother.c, father.c).map(c => Genome { ..it, c }))
+  genomes = genomes.flat_map(it => pairs(mother.cut, father.cut).map(cut => Genome { ..it, cut }))
+  genomes = genomes.flat_map(it => pairs(mother.pigment, father.pigment)
+    .map(pigment => Genome { ..it, pigment }))
+  genomes.map(it => Plant { id: 0, genome: it })
+}
+
+fn pairs<T: Copy>(mother: (T, T), father: (T, T)) -> List<(T, T)> {
+  [(mother.0, father.0), (mother.0, father.1), (mother.1, father.0), (mother.1, father.1)]
+}
+
+fn percent(part: Size, whole: Size) -> Int { (200 * part + whole) / (2 * whole) }
+
+// What the gardener can tell that a plant hides of one signal. A plant that isn't known yet is a
+// seedling of this year's cross.
+pub fn hunches(subject: Plant, signal: Signal, this_year: Cross?) -> List<Hunch> {
+  shown = subject.genome.shown(signal)
+  if not subject.is_known and this_year is some(pairing) { return deduce(pairing, signal, shown) }
+  reach = subject.genome.carried(signal)
+  if reach == shown { [] } else { [Hunch { signal, reach, percent: 100 }] }
+}
+
+// This is given only what a seedling shows, so it can't give away a secret.
+fn deduce(pairing: Cross, signal: Signal, shown: Reach) -> List<Hunch> {
+  possible = carried_behind(pairing, signal, shown)
+  List
+    .filled_by(ring_count + 1, reach => Reach(reach))
+    .filter(reach => reach != shown and possible.has(reach))
+    .map(reach => Hunch {
+      signal,
+      reach,
+      percent: percent(possible.count(it => it == reach), possible.size),
+    })
+}
+
+// Lists the equally likely copies that a seedling could carry behind the one that it shows.
+fn carried_behind(pairing: Cross, signal: Signal, shown: Reach) -> List<Reach> {
+  pairs(pairing.mother.copies(signal), pairing.father.copies(signal))
+    .filter(copies => plainer(signal, copies) == shown)
+    .map(copies => bolder(signal, copies))
+}
+
+pub proof fn the_truth_is_never_ruled_out(pairing: Cross, child: Genome, signal: Signal) {
+  require is_child(child, pairing.mother, pairing.father)
+  claim carried_behind(pairing, signal, child.shown(signal)).has(child.carried(signal))
+}
