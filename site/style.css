@@ -1,11 +1,46 @@
 @import "stet/look";
 @import "./tints.css";
 
-@palette { color: #e9b949; gray: warm }
+@palette { color: #f0c75e; gray: warm }
 
+/* The page is a glasshouse at dusk, whatever the device prefers, since pale petals need the dark. */
 :root {
   --font-heading: "Iowan Old Style", "Palatino Linotype", Palatino, Georgia, "Liberation Serif", serif;
-  --radius: 10px;
+  --radius: 9px;
+  --ink: #0e1c17;
+  --cream: #f6efdc;
+  --faint: #aec0b1;
+  --gold: #f0c75e;
+  --alarm: #ffa392;
+  --line: #ffffff1f;
+  --background: #0e1c17;
+  --foreground: #f6efdc;
+  --card: #172b23;
+  --popover: #172b23;
+  --muted: #21382e;
+  --accent: #29443a;
+  --border: #31493e;
+  --muted-foreground: #aec0b1;
 }
 
-body { background: #10211b; }
+body { background: radial-gradient(70rem 36rem at 35% 4rem, #214234, transparent) no-repeat var(--ink); }
+h1, h2, h3 { font-weight: 500; letter-spacing: 0; }
+h2 { font-size: 1.35rem; }
+
+.panel { padding: 1rem; border: 1px solid var(--line); border-radius: 14px; background: var(--card); }
+.hint { color: var(--faint); font-size: 0.875rem; }
+
+.signal-a { --signal: #8cc8ff; }
+.signal-b { --signal: #ff9cc2; }
+.signal-c { --signal: #ffd067; }
+
+.letter {
+  display: inline-block;
+  width: 1.3rem;
+  border-radius: 50%;
+  background: var(--signal);
+  color: var(--ink);
+  font-size: 0.75rem;
+  line-height: 1.3rem;
+  text-align: center;
+}

@@ -1,14 +1,9 @@
-import ./bloom { Bloom, Paints }
-import ./forms { Form }
-import ./looks { Edge, Hue }
+import ./bloom { Paints }
+import ./sandbox { Sandbox }
 
 view Page() {
-  <main class="dark row">
+  <main class="dark">
     <Paints/>
-    for at, form in Form.all key form {
-      <figure style.width="16rem">
-        <Bloom flower={form.example} hue={Hue.all[at % 10]} edge={Edge.all[at % 3]} quirk={at}/>
-      </figure>
-    }
+    <Sandbox/>
   </main>
 }

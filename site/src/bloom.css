@@ -6,6 +6,7 @@
 .deep { stop-color: color-mix(in oklab, var(--base), #200 22%); }
 
 .bloom { display: block; width: 100%; height: auto; overflow: visible; }
+.specimen { display: block; width: 1.9rem; height: 1.9rem; margin-inline: auto; }
 .shade { fill: var(--shade); }
 .organ { stroke-linejoin: round; stroke-linecap: round; }
 .petal { stroke: var(--base); stroke-opacity: 0.6; stroke-width: 1.2; }

@@ -84,3 +84,18 @@ view Shape(part: Part, edge: Edge) {
     transform="rotate({part.angle.round_to(1)}) scale({(part.width / 100.0).round_to(3)} {(part.length / 100.0).round_to(3)})"
   />
 }
+
+// One organ by itself, as on a botanist's plate.
+pub view Specimen(organ: Organ, hue: Hue, edge: Edge) {
+  <svg class="specimen tint-{hue.name}" viewBox="-55 -106 110 110" aria-hidden="true">
+    <Shape
+      part={Part {
+        organ,
+        angle: 0.0,
+        length: 100.0,
+        width: if organ == :stamen { 170.0 } else { 90.0 },
+      }}
+      edge={edge}
+    />
+  </svg>
+}

@@ -24,6 +24,14 @@ fn count_of(organ: Organ, ring: Ring) -> Count {
   counts[ring - 1]
 }
 
+pub fn Flower.reach(self, signal: Signal) -> Reach {
+  match signal {
+    :a => @a
+    :b => @b
+    :c => @c
+  }
+}
+
 pub fn Flower.mix_in(self, ring: Ring) -> Mix {
   Mix { a: Signal.a.covers(@a, ring), b: Signal.b.covers(@b, ring), c: Signal.c.covers(@c, ring) }
 }

@@ -14,7 +14,7 @@ test "when C retreats past B, the pollen stalks are gone" {
   expect button.petals() == 44 and button.can_bear() and not button.can_father()
 }
 
-test "when B reaches the center, the seed chambers are gone" {
+test "when B reaches the center, the seed cases are gone" {
   puff = Flower { a: 5, b: 7, c: 5 }
   expect puff.can_father() and not puff.can_bear()
 }

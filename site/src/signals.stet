@@ -18,7 +18,7 @@ pub table Organ | noun: Str {
   sepal         | "sepals"
   petal         | "petals"
   stamen        | "pollen stalks"
-  carpel        | "seed chambers"
+  carpel        | "seed cases"
 }
 
 // The signals that are present in one ring.

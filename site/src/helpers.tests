@@ -1,0 +1,16 @@
+import test_tabs { BrowserTab, css }
+import ./flower { rings }
+import ./signals { Organ }
+
+// Counts the shapes in each ring of a picture, and words them as a diagram would.
+pub fn drawn_organs(tab: BrowserTab, picture: Str) -> List<Text> {
+  var found = List<Text>()
+  for ring in rings {
+    for organ in Organ.all {
+      count = tab.count(css("{picture} .bloom .ring-{ring} .{organ.name}"))
+      if count > 0 { found.push("{count} {organ.noun}") }
+    }
+  }
+
+  found
+}
