@@ -36,12 +36,16 @@ pub fn Genome.carried(self, signal: Signal) -> Reach { bolder(signal, @copies(si
 
 pub fn Genome.flower(self) -> Flower { Flower { a: @shown(:a), b: @shown(:b), c: @shown(:c) } }
 
+// The flower that the carried copies would make, if they all showed.
+pub fn Genome.promise(self) -> Flower {
+  Flower { a: @carried(:a), b: @carried(:b), c: @carried(:c) }
+}
+
 pub fn Genome.hue(self) -> Hue { looks.blend(@pigment.0, @pigment.1) }
 
 pub fn Genome.edge(self) -> Edge { looks.edge_of(@cut.0, @cut.1) }
 
 // What a plant hides is never a loss: those copies would keep every ring of petals that it has.
 pub proof fn carried_copies_are_no_plainer(genome: Genome, ring: signals.Ring) {
-  spec promise = Flower { a: genome.carried(:a), b: genome.carried(:b), c: genome.carried(:c) }
-  claim if genome.flower().organ_in(ring) == :petal { promise.organ_in(ring) == :petal }
+  claim if genome.flower().organ_in(ring) == :petal { genome.promise().organ_in(ring) == :petal }
 }

@@ -3,7 +3,11 @@ import ./helpers { drawn_organs }
 
 with test_tabs
 
-fn open_sandbox() -> BrowserTab { open_tab("/") }
+fn open_sandbox() -> BrowserTab {
+  tab = open_tab("/")
+  tab.click("Signals")
+  tab
+}
 
 fn slide(tab: BrowserTab, flower: Flower) {
   for signal in Signal.all {
@@ -34,8 +38,15 @@ test "the caption follows the sliders from fertile to sterile" {
   expect tab.texts(css("figcaption > *")) == ["Plum centifolia", "100 petals · sterile"]
 }
 
-test "any flower's picture has exactly the organs that its diagram lists" (flower: Flower) {
+test "every flower's picture has exactly the organs that its diagram lists" {
+  set_time_limit(5m)
   tab = open_sandbox()
-  slide(tab, flower)
-  expect drawn_organs(tab, "figure") == tab.texts(css(".listed"))
+  for a in 0..=7 {
+    for b in 0..=7 {
+      for c in 0..=7 {
+        slide(tab, Flower { a, b, c })
+        expect drawn_organs(tab, "figure") == tab.texts(css(".listed"))
+      }
+    }
+  }
 }

@@ -1,0 +1,5 @@
+.page { max-width: 86rem; margin-inline: auto; padding: 0.75rem 1.5rem 2rem; background: none; }
+header { display: flex; flex-wrap: wrap; gap: 0.5rem 2rem; align-items: center; }
+h1 { font-size: 1.75rem; }
+h1 em { color: #f5a0ba; }
+main { padding: 0; }

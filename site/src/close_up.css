@@ -1,0 +1,10 @@
+.close-up { display: grid; gap: 0.6rem; }
+.portrait { width: min(100%, 14rem); margin-inline: auto; }
+header { text-align: center; }
+h2 { font-size: 1.6rem; font-style: italic; }
+.variety { font-size: 0.875rem; }
+
+.genes { display: grid; gap: 0.25rem; margin: 0; padding: 0; list-style: none; font-size: 0.83rem; }
+.genes li { margin: 0; }
+em { color: var(--signal); font-style: normal; }
+.blends { color: var(--faint); }

@@ -1,0 +1,68 @@
+// One plant at full size, with its diagram and what's known of its genes.
+import ./bloom { Portrait }
+import ./diagram { Diagram }
+import ./fertility { Fertility }
+import ./game
+import ./odds { Hunch }
+import ./plant { Origin, Plant }
+import ./signals { Reach, Signal, ring_count }
+
+pub view CloseUp(plant: Plant, open_rings: Reach = ring_count) {
+  live is_open = open_rings == ring_count
+
+  <div class="close-up">
+    <div class="portrait"><Portrait key={plant.id} plant={plant} open_rings={open_rings}/></div>
+    <header>
+      <h2>"‘{plant.name()}’"</h2>
+      <p class="variety">
+        if @is_open {
+          "{plant.variety()} · {plant.petals()} petals · " <Fertility flower={plant.flower()}/>
+        } else {
+          "Still opening"
+        }
+      </p>
+      <p class="hint">{describe(plant.origin)}</p>
+    </header>
+    <Diagram
+      flower={plant.flower()}
+      hue={plant.genome.hue()}
+      edge={plant.genome.edge()}
+      carried={if plant.is_known { plant.genome.promise() } else { none }}
+      open_rings={open_rings}
+    />
+    if @is_open { <Genes plant={plant}/> }
+  </div>
+}
+
+view Genes(plant: Plant) {
+  (pigment, cut) = (plant.genome.pigment, plant.genome.cut)
+
+  <ul class="genes" aria-label="Genes">
+    for signal in Signal.all {
+      <li class="signal-{signal.name}">
+        <b class="letter">{signal.letter}</b>
+        " reaches {plant.genome.shown(signal).with_noun("ring", "rings")}"
+        <em>{hidden_copies(odds.hunches(plant, signal, game.garden.cross))}</em>
+      </li>
+    }
+    <li class="blends">
+      "Color: {pigment.0.name} + {pigment.1.name}. Edge: {cut.0.name} + {cut.1.name}."
+    </li>
+  </ul>
+}
+
+fn hidden_copies(hunches: [Hunch]) -> Text {
+  match hunches {
+    [] => ""
+    [only] if only.percent == 100 => ", and hides a reach of {only.reach}"
+    else => ", may hide " + hunches.map(hunch => "{hunch.reach} ({hunch.percent}%)").join(" or ")
+  }
+}
+
+fn describe(origin: Origin) -> Text {
+  match origin {
+    :heirloom => "Came with the glasshouse"
+    :gift(giver) => "A gift from {giver}"
+    :seed(mother, father) => "Raised from {mother} × {father}"
+  }
+}

@@ -1,0 +1,33 @@
+import test_tabs { css, open_tab }
+import ./helpers { drawn_organs }
+
+with test_tabs
+
+test "the bench starts with three labeled heirlooms and two empty pots" {
+  tab = open_tab("/")
+  expect tab.texts(css(".bench h3")) == ["Mabel", "Albert", "Ivy"]
+  expect tab.texts(css(".bench .facts"))
+    == ["5 petals · fertile", "13 petals · fertile", "13 petals · fertile"]
+  expect tab.texts(css(".bench .secret")) == ["B5", "C0", "A7", "C0", "A7", "B6", "C2"]
+  expect tab.count(css(".vacant")) == 2
+}
+
+test "the close-up, its diagram and the pot all show the same plant" {
+  tab = open_tab("/")
+  tab.click("Look at Albert")
+  organs: List<Text> = [
+    "5 sepals", "5 petals", "8 petals", "16 pollen stalks", "14 pollen stalks", "12 pollen stalks",
+    "5 seed cases",
+  ]
+  expect tab.texts(css(".listed")) == organs
+  expect drawn_organs(tab, ".close-up") == organs
+  expect drawn_organs(tab, ".potted:nth-child(2)") == organs
+  expect tab.texts(css(".variety")) == ["Coral semi-double · 13 petals · fertile"]
+  expect tab.texts(css(".genes li")) == [
+    "A reaches 5 rings, and hides a reach of 7",
+    "B reaches 5 rings",
+    "C reaches 4 rings, and hides a reach of 0",
+    "Color: red + yellow. Edge: smooth + toothed.",
+  ]
+  expect tab.count(css(".carried")) == 7 and tab.count(css(".carried.signal-a")) == 7
+}

@@ -1,0 +1,54 @@
+// The pieces of a plant's card, which the bench and the tray share.
+import icons { Icon }
+import ./bloom { Portrait }
+import ./fertility { Fertility }
+import ./game
+import ./odds { Hunch }
+import ./plant { Plant }
+import ./signals { Reach, Signal, ring_count }
+
+// Pressing a plant's flower puts it in the close-up.
+pub view Head(plant: Plant, open_rings: Reach = ring_count) {
+  <button
+    class="plain head"
+    class.selected={game.selected?.id == plant.id}
+    aria-label="Look at {plant.name()}"
+    on.click={game.select(plant.id)}
+  >
+    <Portrait plant={plant} open_rings={open_rings}/>
+    if open_rings == ring_count and game.wish.is_met_by(plant) {
+      <span class="contender" data-tip="Wins this year's rosette if it's on the bench">
+        <Icon name={icons.award}/>
+      </span>
+    }
+  </button>
+}
+
+pub view Label(plant: Plant, open_rings: Reach = ring_count) {
+  live hunches = Signal.all.flat_map(signal => odds.hunches(plant, signal, game.garden.cross))
+
+  <h3>{plant.name()}</h3>
+  <p class="facts">
+    "{plant.flower().petals(open_rings: open_rings)} petals"
+    if open_rings == ring_count { " · " <Fertility flower={plant.flower()}/> }
+  </p>
+  <p class="secrets">
+    if open_rings == ring_count {
+      if @hunches.is_empty() { "hides nothing" } else { <span>"hides"</span> }
+      for hunch in @hunches key (hunch.signal, hunch.reach) { <Chip hunch={hunch}/> }
+    }
+  </p>
+}
+
+view Chip(hunch: Hunch) {
+  live lead = if hunch.percent == 100 { "Carries" } else { "{hunch.percent}% likely to carry" }
+
+  <span
+    class="secret signal-{hunch.signal.name}"
+    class.unsure={hunch.percent < 100}
+    data-tip="{@lead} a copy of {hunch.signal.letter} that reaches {hunch.reach.with_noun("ring", "rings")}"
+  >
+    "{hunch.signal.letter}{hunch.reach}"
+    if hunch.percent < 100 { "?" }
+  </span>
+}
