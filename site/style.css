@@ -24,11 +24,18 @@
 }
 
 body { background: radial-gradient(70rem 36rem at 35% 4rem, #214234, transparent) no-repeat var(--ink); }
-h1, h2, h3 { font-weight: 500; letter-spacing: 0; }
+h1, h2, h3, p { margin: 0; }
+h1, h2, h3 { font-family: var(--font-heading); font-weight: 500; letter-spacing: 0; }
 h2 { font-size: 1.35rem; }
 
 .panel { padding: 1rem; border: 1px solid var(--line); border-radius: 14px; background: var(--card); }
 .hint { color: var(--faint); font-size: 0.875rem; }
+
+.toolbar { display: flex; flex-wrap: wrap; gap: 0.6rem 1rem; align-items: center; }
+.toolbar > div { flex: 1 1 16rem; }
+
+.actions { display: flex; flex-wrap: wrap; gap: 0.25rem; justify-content: center; margin-top: auto; }
+.actions [aria-pressed="true"] { border-color: var(--gold); background: var(--gold); color: var(--ink); }
 
 .signal-a { --signal: #8cc8ff; }
 .signal-b { --signal: #ff9cc2; }

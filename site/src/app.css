@@ -2,4 +2,4 @@
 header { display: flex; flex-wrap: wrap; gap: 0.5rem 2rem; align-items: center; }
 h1 { font-size: 1.75rem; }
 h1 em { color: #f5a0ba; }
-main { padding: 0; }
+main { padding: 0.75rem 0 0; }

@@ -26,7 +26,31 @@ view Potted(plant: Plant) {
       </span>
     </div>
     <Label plant={plant}/>
+    if game.season == :crossing { <ParentButtons plant={plant}/> }
   </li>
+}
+
+view ParentButtons(plant: Plant) {
+  <div class="actions">
+    <button
+      class="small"
+      aria-label="{plant.name()} as mother"
+      aria-pressed={game.mother?.id == plant.id}
+      disabled={not plant.flower().can_bear()}
+      on.click={game.toggle_mother(plant.id)}
+    >
+      "Mother"
+    </button>
+    <button
+      class="small"
+      aria-label="{plant.name()} as father"
+      aria-pressed={game.father?.id == plant.id}
+      disabled={not plant.flower().can_father()}
+      on.click={game.toggle_father(plant.id)}
+    >
+      "Father"
+    </button>
+  </div>
 }
 
 view Pot(is_planted: Bool) {

@@ -1,15 +1,71 @@
 // The game that's being played, and what the gardener is doing in it.
+import ./cross { Cross }
 import ./garden { Garden }
 import ./plant { Plant }
 import ./shows
+import ./signals { Reach, ring_count }
+
+const time_for_a_ring = 650ms
 
 pub var garden = Garden()
 var selected_id: Int? = none
+var mother_id: Int? = none
+var father_id: Int? = none
+
+// How far the buds in the tray have opened.
+pub var open_rings: Reach = ring_count
 
 pub live season = @garden.season()
 pub live wish = shows.wish_of(@garden.year())
+pub live is_opening = @open_rings < ring_count
 pub live selected = find(@selected_id) else @garden.bench.first()
+pub live mother = find(@mother_id)
+pub live father = find(@father_id)
+pub live planned_cross = cross_of(@mother, @father)
 
 fn find(id: Int?) -> Plant? { @garden.find(try id) }
 
+fn cross_of(one: Plant?, other: Plant?) -> Cross? {
+  Cross.between((try one).genome, (try other).genome)
+}
+
+pub fn open_rings_of(plant: Plant) -> Reach {
+  if @garden.on_bench(plant.id) is none { @open_rings } else { ring_count }
+}
+
 pub fn select(id: Int) { @selected_id = id }
+
+pub fn toggle_mother(id: Int) {
+  @mother_id = if @mother_id == id { none } else { id }
+  @selected_id = id
+}
+
+pub fn toggle_father(id: Int) {
+  @father_id = if @father_id == id { none } else { id }
+  @selected_id = id
+}
+
+pub fn sow() {
+  (some(bearer), some(sire)) = (@mother_id, @father_id) else return
+  luck = Random.below(1_000_000_000)
+  if not @garden.sow(bearer, sire, luck) { return }
+  (@mother_id, @father_id) = (none, none)
+  @selected_id = @garden.tray.first()?.id
+  open_buds()
+}
+
+action open_buds() {
+  restart if running
+
+  for ring in 0..ring_count {
+    @open_rings = ring
+    await sleep(time_for_a_ring)
+  }
+
+  @open_rings = ring_count
+}
+
+pub fn skip_opening() {
+  open_buds.stop()
+  @open_rings = ring_count
+}

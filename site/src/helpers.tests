@@ -14,3 +14,9 @@ pub fn drawn_organs(tab: BrowserTab, picture: Str) -> List<Text> {
 
   found
 }
+
+pub fn start_cross(tab: BrowserTab, mother: Str, father: Str) {
+  tab.click("{mother} as mother")
+  tab.click("{father} as father")
+  tab.click("Sow 8 seeds")
+}

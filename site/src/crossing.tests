@@ -1,0 +1,59 @@
+import test_tabs { css, open_tab, wait }
+import ./helpers { drawn_organs, start_cross }
+
+with test_tabs
+
+test "nothing can be sown until both parents are chosen, and a choice can be taken back" {
+  tab = open_tab("/")
+  tab.click("Mabel as mother")
+  expect tab.is_visible("Now choose a father") and tab.is_disabled("Sow 8 seeds")
+  tab.click("Mabel as father")
+  expect tab.is_visible("Mabel × Mabel") and not tab.is_disabled("Sow 8 seeds")
+  tab.click("Mabel as mother")
+  expect tab.is_visible("Now choose a mother") and tab.is_disabled("Sow 8 seeds")
+}
+
+test "the forecast gives the odds of the chosen cross" {
+  tab = open_tab("/")
+  tab.click("Mabel as mother")
+  tab.click("Albert as father")
+  expect tab.texts(css(".prospects h3")) == ["50% single", "25% semi-double", "25% green eye"]
+  expect tab.texts(css(".swatch")) == ["blush", "crimson", "primrose", "coral"]
+  expect tab.is_visible("Chance that a seed suits the judges: 25%")
+
+  // Albert's hidden A7 can now meet itself, and fill ring 6 too.
+  tab.click("Albert as mother")
+  expect tab.texts(css(".prospects h3")) == ["75% semi-double", "25% green eye"]
+  expect tab.texts(css(".prospects p")) == ["13 petals · fertile", "44–65 petals · sterile"]
+
+  // This needs Mabel's C0, and both Ivy's C2 and her A7.
+  tab.click("Mabel as mother")
+  tab.click("Ivy as father")
+  expect tab.is_visible("Chance that a seed suits the judges: 12.5%")
+}
+
+test "buds open ring by ring, and the diagram keeps pace with the picture" {
+  tab = open_tab("/")
+  start_cross(tab, "Mabel", "Albert")
+  wait(100ms)
+  for open in 0..=7 {
+    expect tab.count(css(".tray .layer")) == 9 * open
+    expect tab.count(css(".listed")) == open
+    expect drawn_organs(tab, ".close-up") == tab.texts(css(".listed"))
+    expect tab.count(css(".tray .fertility")) == (if open == 7 { 9 } else { 0 })
+    if open == 2 {
+      expect tab.texts(css(".tray .facts")).all(text => text == "5 petals")
+    }
+
+    wait(650ms)
+  }
+}
+
+test "buds that are opened early stay open" {
+  tab = open_tab("/")
+  start_cross(tab, "Mabel", "Albert")
+  expect tab.count(css(".tray .bud")) == 9
+  tab.click("Open them now")
+  wait(1s)
+  expect tab.count(css(".bud")) == 0
+}

@@ -1,0 +1,14 @@
+.tray {
+  --head-size: 6.6rem;
+  display: grid;
+  grid-template-columns: repeat(auto-fill, minmax(9.2rem, 1fr));
+  gap: 0.5rem;
+  margin: 0.8rem 0 0;
+  padding: 0;
+  outline: none;
+  list-style: none;
+  text-align: center;
+}
+
+li { position: relative; display: flex; flex-direction: column; margin: 0; padding: 0.5rem 0.25rem; border-radius: 10px; background: #0003; }
+.tag { position: absolute; top: 0.4rem; left: 0.4rem; z-index: 2; padding-inline: 0.4rem; border-radius: 3px; background: var(--cream); color: var(--ink); font-size: 0.72rem; rotate: -6deg; }
