@@ -2,7 +2,7 @@
 import ./game
 import ./garden { bench_size }
 import ./plant { Plant }
-import ./plant_card { Head, Label }
+import ./plant_card { Head, Label, LensButton }
 
 pub view Bench() {
   <ul class="bench" aria-label="Your bench" tabindex="-1">
@@ -27,7 +27,22 @@ view Potted(plant: Plant) {
     </div>
     <Label plant={plant}/>
     if game.season == :crossing { <ParentButtons plant={plant}/> }
+    if game.season == :choosing { <ChoosingButtons plant={plant}/> }
   </li>
+}
+
+view ChoosingButtons(plant: Plant) {
+  <div class="actions">
+    <button
+      class="small"
+      aria-label="Set {plant.name()} aside"
+      disabled={game.is_opening}
+      on.click={game.set_aside(plant.id)}
+    >
+      "Set aside"
+    </button>
+    <LensButton plant={plant}/>
+  </div>
 }
 
 view ParentButtons(plant: Plant) {

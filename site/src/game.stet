@@ -1,6 +1,6 @@
 // The game that's being played, and what the gardener is doing in it.
 import ./cross { Cross }
-import ./garden { Garden }
+import ./garden { Garden, bench_size }
 import ./plant { Plant }
 import ./shows
 import ./signals { Reach, ring_count }
@@ -17,6 +17,7 @@ pub var open_rings: Reach = ring_count
 
 pub live season = @garden.season()
 pub live wish = shows.wish_of(@garden.year())
+pub live free_pots = bench_size - @garden.bench.size
 pub live is_opening = @open_rings < ring_count
 pub live selected = find(@selected_id) else @garden.bench.first()
 pub live mother = find(@mother_id)
@@ -68,4 +69,15 @@ action open_buds() {
 pub fn skip_opening() {
   open_buds.stop()
   @open_rings = ring_count
+}
+
+pub fn keep(id: Int) {
+  if @garden.keep(id) { select(id) }
+}
+
+pub fn set_aside(id: Int) { @garden.set_aside(id) }
+
+pub fn examine(id: Int) {
+  @garden.examine(id)
+  select(id)
 }

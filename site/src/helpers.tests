@@ -20,3 +20,8 @@ pub fn start_cross(tab: BrowserTab, mother: Str, father: Str) {
   tab.click("{father} as father")
   tab.click("Sow 8 seeds")
 }
+
+pub fn raise_seedlings(tab: BrowserTab, mother: Str, father: Str) {
+  start_cross(tab, mother, father)
+  tab.click("Open them now")
+}

@@ -86,3 +86,8 @@ pub proof fn the_truth_is_never_ruled_out(pairing: Cross, child: Genome, signal:
   require is_child(child, pairing.mother, pairing.father)
   claim carried_behind(pairing, signal, child.shown(signal)).has(child.carried(signal))
 }
+
+// Whether the lens could tell the gardener anything new about a plant.
+pub fn is_in_doubt(subject: Plant, this_year: Cross?) -> Bool {
+  Signal.all.any(signal => hunches(subject, signal, this_year).any(hunch => hunch.percent < 100))
+}

@@ -52,3 +52,17 @@ view Chip(hunch: Hunch) {
     if hunch.percent < 100 { "?" }
   </span>
 }
+
+pub view LensButton(plant: Plant) {
+  if odds.is_in_doubt(plant, game.garden.cross) {
+    <button
+      class="small icon"
+      aria-label="Use the lens on {plant.name()}"
+      data-tip="Spend a look to find out what it hides"
+      disabled={game.is_opening or game.garden.looks_left == 0}
+      on.click={game.examine(plant.id)}
+    >
+      <Icon name={icons.search}/>
+    </button>
+  }
+}

@@ -12,3 +12,4 @@
 
 li { position: relative; display: flex; flex-direction: column; margin: 0; padding: 0.5rem 0.25rem; border-radius: 10px; background: #0003; }
 .tag { position: absolute; top: 0.4rem; left: 0.4rem; z-index: 2; padding-inline: 0.4rem; border-radius: 3px; background: var(--cream); color: var(--ink); font-size: 0.72rem; rotate: -6deg; }
+.looks { display: flex; gap: 0.3rem; align-items: center; color: var(--faint); font-size: 0.875rem; }

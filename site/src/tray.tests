@@ -1,0 +1,41 @@
+import test_tabs { css, open_tab }
+import ./helpers { raise_seedlings, start_cross }
+
+with test_tabs
+
+test "a full bench takes no more until a plant is set aside, which can be undone" {
+  tab = open_tab("/")
+  raise_seedlings(tab, "Mabel", "Albert")
+  tab.click("Keep Alder")
+  tab.click("Keep Basil")
+  expect tab.is_disabled("Keep Cora") and tab.is_visible("The bench is full")
+  tab.click("Set Ivy aside")
+  expect tab.is_visible("Room for 1 more plant")
+  tab.click("Keep Cora")
+  tab.click("Set Alder aside")
+  tab.click("Keep Ivy")
+  expect tab.texts(css(".bench h3")) == ["Mabel", "Albert", "Basil", "Cora", "Ivy"]
+  expect tab.texts(css(".tray h3")) == ["Dot", "Edie", "Finch", "Gus", "Pippin", "Thimble", "Alder"]
+}
+
+test "the lens settles three seedlings' secrets, in the tray or on the bench" {
+  tab = open_tab("/")
+  raise_seedlings(tab, "Mabel", "Albert")
+  tab.click("Keep Alder")
+  expect tab.texts(css(".genes li"))[0] == "A reaches 5 rings, may hide 7 (50%)"
+  expect tab.texts(css(".bench .unsure")).has("A7?")
+  tab.click("Use the lens on Alder")
+  expect tab.count(css(".bench .unsure")) == 0 and not tab.has_text(css(".genes"), "may hide")
+  expect tab.is_visible("2 looks left")
+  tab.click("Use the lens on Basil")
+  tab.click("Use the lens on Cora")
+  expect tab.is_visible("0 looks left") and tab.is_disabled("Use the lens on Dot")
+}
+
+test "nothing can be moved or examined while it's in bud" {
+  tab = open_tab("/")
+  start_cross(tab, "Mabel", "Albert")
+  for button in ["Keep Alder", "Set Ivy aside", "Use the lens on Alder"] {
+    expect tab.is_disabled(button)
+  }
+}
