@@ -3,3 +3,8 @@ header { display: flex; flex-wrap: wrap; gap: 0.5rem 2rem; align-items: center; 
 h1 { font-size: 1.75rem; }
 h1 em { color: #f5a0ba; }
 main { padding: 0.75rem 0 0; }
+
+.standing { display: flex; gap: 1.25rem; margin: 0 0 0 auto; }
+.standing div { display: flex; gap: 0.4rem; align-items: baseline; }
+.standing dt { color: var(--faint); font-size: 0.8rem; }
+.standing dd { margin: 0; font: 1.35rem var(--font-heading); }

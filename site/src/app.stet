@@ -1,8 +1,12 @@
+import widgets/dialog
 import widgets/tabs
 import widgets/tooltips
 import ./bloom { Paints }
+import ./game
 import ./glasshouse { Glasshouse }
+import ./judging { Verdict }
 import ./sandbox { Sandbox }
+import ./shows { last_year }
 
 table Room   | label: Str {
   glasshouse | "Glasshouse"
@@ -26,6 +30,10 @@ view Page() {
       >
         view label(item) { {item.label} }
       </tabs.Tabs>
+      <dl class="standing">
+        <div><dt>"Year"</dt><dd>"{game.garden.year()} of {last_year}"</dd></div>
+        <div><dt>"Points"</dt><dd>{game.garden.score().with_commas()}</dd></div>
+      </dl>
     </header>
     <main>
       <tabs.Panel id="rooms">
@@ -35,6 +43,8 @@ view Page() {
         }
       </tabs.Panel>
     </main>
+    if game.verdict is some(show) { <Verdict show={show}/> }
+    <dialog.ConfirmDialog/>
     <tooltips.Tooltips/>
   </div>
 }

@@ -1,8 +1,9 @@
 // The game that's being played, and what the gardener is doing in it.
+import widgets/dialog
 import ./cross { Cross }
 import ./garden { Garden, bench_size }
 import ./plant { Plant }
-import ./shows
+import ./shows { Show }
 import ./signals { Reach, ring_count }
 
 const time_for_a_ring = 650ms
@@ -14,6 +15,9 @@ var father_id: Int? = none
 
 // How far the buds in the tray have opened.
 pub var open_rings: Reach = ring_count
+
+// The show that has just been held, until the gardener has read its result.
+pub var verdict: Show? = none
 
 pub live season = @garden.season()
 pub live wish = shows.wish_of(@garden.year())
@@ -81,3 +85,23 @@ pub fn examine(id: Int) {
   @garden.examine(id)
   select(id)
 }
+
+pub action go_to_show() {
+  skip if running
+
+  if @garden.would_die_out() and not await confirm_ending() { return }
+  @garden.hold_show()
+  @verdict = @garden.shows.last()
+}
+
+fn confirm_ending() -> Bool {
+  await dialog.confirm(
+    "End the line here?",
+    detail: "After this show you won't have both a mother and a father, so the game will be over.",
+    accept: "Show them anyway",
+    decline: "Back to the bench",
+    is_destructive: true,
+  )
+}
+
+pub fn close_verdict() { @verdict = none }

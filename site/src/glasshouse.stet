@@ -3,11 +3,13 @@ import ./bench { Bench }
 import ./close_up { CloseUp }
 import ./crossing { Crossing }
 import ./game
+import ./judging { Wishes }
 import ./tray { Tray }
 
 pub view Glasshouse() {
   <div class="glasshouse">
     <div class="work">
+      <Wishes/>
       <Bench/>
       match game.season {
         :crossing => <Crossing/>

@@ -25,3 +25,5 @@ pub fn raise_seedlings(tab: BrowserTab, mother: Str, father: Str) {
   start_cross(tab, mother, father)
   tab.click("Open them now")
 }
+
+pub fn go_to_show(tab: BrowserTab) { tab.click(css("#go-to-show")) }

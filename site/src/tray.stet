@@ -3,6 +3,7 @@ import icons { Icon }
 import ./game
 import ./plant { Plant }
 import ./plant_card { Head, Label, LensButton }
+import ./shows { last_year }
 import ./signals { ring_count }
 
 pub view Tray() {
@@ -26,17 +27,29 @@ view Progress() {
 
 view Choices() {
   <div>
-    if game.free_pots == 0 {
-      <h2>"The bench is full"</h2>
+    <h2>
+      if game.free_pots == 0 {
+        "The bench is full"
+      } else {
+        "Room for {game.free_pots.with_noun("more plant", "more plants")}"
+      }
+    </h2>
+    if game.garden.would_die_out() {
+      <p class="hint dying-out">"Keep a mother and a father for next year, or the line ends."</p>
+    } else if game.free_pots == 0 {
       <p class="hint">"Set a plant aside to make room for another."</p>
+    } else if game.garden.year() == last_year {
+      <p class="hint">"This is the last show, so keep only the best."</p>
     } else {
-      <h2>"Room for {game.free_pots.with_noun("more plant", "more plants")}"</h2>
       <p class="hint">"Keep blooms to show, and carriers to breed. The rest go."</p>
     }
   </div>
   <p class="looks" data-tip="The lens turns a seedling's question marks into answers">
     <Icon name={icons.search}/>"{game.garden.looks_left.with_noun("look", "looks")} left"
   </p>
+  <button id="go-to-show" class="primary" on.click={game.go_to_show()}>
+    "Go to the show for {game.garden.entry().points()} points"
+  </button>
 }
 
 view Seedling(plant: Plant) {
