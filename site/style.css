@@ -18,7 +18,8 @@
   --card: #172b23;
   --popover: #172b23;
   --muted: #21382e;
-  --accent: #29443a;
+  --secondary: #2c4a3d;
+  --accent: #3a5f4e;
   --border: #31493e;
   --muted-foreground: #aec0b1;
 }

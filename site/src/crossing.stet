@@ -1,10 +1,11 @@
 // The first half of a year: choosing two parents, and seeing what they might give.
 import icons { Icon }
-import ./bloom { Portrait }
+import ./bloom { Bloom }
 import ./cross { Cross }
 import ./fertility { Fertility }
 import ./game
 import ./garden { bench_size, seeds_in_a_pod }
+import ./looks { Hue }
 import ./odds { Prospect }
 import ./plant { lifespan }
 import ./shows { last_year }
@@ -63,7 +64,9 @@ view Forecast(pairing: Cross) {
   live forecast = odds.forecast(pairing, game.wish)
 
   <ul class="prospects" aria-label="Possible seedlings">
-    for prospect in @forecast.prospects { <Outcome prospect={prospect}/> }
+    for at, prospect in @forecast.prospects {
+      <Outcome prospect={prospect} hue={@forecast.hues[at % @forecast.hues.size]}/>
+    }
   </ul>
   <footer>
     <p class="hues">
@@ -80,11 +83,14 @@ view Forecast(pairing: Cross) {
   </footer>
 }
 
-view Outcome(prospect: Prospect) {
+// Color is inherited apart from form, so any of the cross's hues makes a fair sample.
+view Outcome(prospect: Prospect, hue: Hue) {
   most = prospect.fullest.petals()
 
   <li>
-    <div class="sample"><Portrait plant={prospect.fullest}/></div>
+    <div class="sample">
+      <Bloom flower={prospect.fullest.flower()} hue={hue} edge={prospect.fullest.genome.edge()}/>
+    </div>
     <h3>"{prospect.percent}% {prospect.form.label}"</h3>
     <p>
       if prospect.fewest_petals < most { "{prospect.fewest_petals}–" }

@@ -12,7 +12,7 @@ li { display: flex; flex-direction: column; margin: 0; padding-block: 0.2rem; bo
 li:nth-child(odd) { background: #ffffff0a; }
 small { margin-bottom: 0.2rem; font-size: 0.7rem; color: var(--faint); }
 
-.band { position: relative; height: 1.05rem; margin-bottom: 0.55rem; font: 700 0.68rem/1.05rem var(--font-sans); }
+.band { position: relative; height: 1.05rem; margin-bottom: 0.55rem; background: color-mix(in srgb, var(--signal) 7%, transparent); font: 700 0.68rem/1.05rem var(--font-sans); }
 .lit { background: var(--signal); color: var(--ink); }
 .carried::after { content: ""; position: absolute; inset: auto 1px -5px; border-top: 3px dotted var(--signal); }
 

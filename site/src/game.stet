@@ -62,12 +62,13 @@ pub fn sow() {
 action open_buds() {
   restart if running
 
-  for ring in 0..ring_count {
-    @open_rings = ring
+  @open_rings = 0
+  await next_draw()
+  Window.scroll_into_view("tray")
+  for ring in 1..=ring_count {
     await sleep(time_for_a_ring)
+    @open_rings = ring
   }
-
-  @open_rings = ring_count
 }
 
 pub fn skip_opening() {

@@ -13,11 +13,19 @@ pub view Wishes() {
     <li class="current">
       <Icon name={icons.award}/>
       <div>
-        <small>"This year's rosette, worth {rosette_points}"</small><span>{game.wish.label()}</span>
+        <small>"This year's rosette, worth {rosette_points}"</small>
+        <span>{game.wish.label()}</span>
+        <small>{game.wish.tip()}</small>
       </div>
     </li>
     for year in @this_year + 1..=min(@this_year + 2, last_year) {
-      <li><div><small>"Year {year}"</small><span>{wish_of(year).label()}</span></div></li>
+      <li>
+        <div>
+          <small>"Year {year}"</small>
+          <span>{wish_of(year).label()}</span>
+          <small>{wish_of(year).tip()}</small>
+        </div>
+      </li>
     }
   </ol>
 }

@@ -19,6 +19,7 @@ test "the show pays for the bench, and the year turns" {
   tab.click("On to year 2")
   expect tab.texts(css(".standing dd")) == ["2 of 10", "31"]
   expect tab.texts(css(".wishes .current span")) == ["Any crimson bloom"]
+  expect tab.is_visible("Its color genes are red + red.")
 
   // Ivy has no red in her.
   tab.click("Ivy as mother")

@@ -32,6 +32,19 @@ claim every one: Pigment {
   every other: Pigment { blend(one, other) == blend(other, one) }
 }
 
+// Names the pigments that make a hue, as in "red + blue".
+pub fn Hue.recipe(self) -> Text {
+  for one in Pigment.all {
+    for other in Pigment.all {
+      if blend(one, other) == self { return "{one.name} + {other.name}" }
+    }
+  }
+
+  panic("every hue is a blend")
+}
+
+expect Hue.all.all(hue => hue.recipe().contains(" + "))
+
 pub type Cut = smooth | toothed
 pub type Edge = round | pointed | fringed
 
@@ -39,4 +52,12 @@ pub table edge_of(one: Cut, other: Cut) -> Edge {
   :smooth  | :smooth  => :round
   :toothed | :toothed => :fringed
   _        | _        => :pointed
+}
+
+pub fn Edge.recipe(self) -> Str {
+  match self {
+    :round => "smooth + smooth"
+    :pointed => "smooth + toothed"
+    :fringed => "toothed + toothed"
+  }
 }

@@ -25,7 +25,7 @@ pub view Head(plant: Plant, open_rings: Reach = ring_count) {
 }
 
 pub view Label(plant: Plant, open_rings: Reach = ring_count) {
-  live hunches = Signal.all.flat_map(signal => odds.hunches(plant, signal, game.garden.cross))
+  live secrets = Signal.all.map(signal => odds.hunches(plant, signal, game.garden.cross))
 
   <h3>{plant.name()}</h3>
   <p class="facts">
@@ -34,22 +34,30 @@ pub view Label(plant: Plant, open_rings: Reach = ring_count) {
   </p>
   <p class="secrets">
     if open_rings == ring_count {
-      if @hunches.is_empty() { "hides nothing" } else { <span>"hides"</span> }
-      for hunch in @hunches key (hunch.signal, hunch.reach) { <Chip hunch={hunch}/> }
+      if @secrets.all(hunches => hunches.is_empty()) {
+        "hides nothing"
+      } else {
+        <span>"hides"</span>
+      }
+      for at, hunches in @secrets key at { <Chip hunches={hunches}/> }
     }
   </p>
 }
 
-view Chip(hunch: Hunch) {
-  live lead = if hunch.percent == 100 { "Carries" } else { "{hunch.percent}% likely to carry" }
+// What a plant hides of one signal, such as "C0", or "C0/4?" if it could be either.
+view Chip(hunches: [Hunch]) {
+  first = hunches.first() else return
+  is_sure = first.percent == 100
+  reaches = hunches.map(hunch => "{hunch.reach}")
+  lead = if is_sure { "Carries" } else { "May carry" }
 
   <span
-    class="secret signal-{hunch.signal.name}"
-    class.unsure={hunch.percent < 100}
-    data-tip="{@lead} a copy of {hunch.signal.letter} that reaches {hunch.reach.with_noun("ring", "rings")}"
+    class="secret signal-{first.signal.name}"
+    class.unsure={not is_sure}
+    data-tip="{lead} a copy of {first.signal.letter} with a reach of {reaches.join(" or ")}"
   >
-    "{hunch.signal.letter}{hunch.reach}"
-    if hunch.percent < 100 { "?" }
+    "{first.signal.letter}{reaches.join("/")}"
+    if not is_sure { "?" }
   </span>
 }
 

@@ -43,6 +43,15 @@ pub fn Wish.label(self) -> Text {
   }
 }
 
+pub fn Wish.tip(self) -> Text {
+  match self {
+    :petals(_) => "The inner rings hold the most."
+    :form(form) => form.description
+    :hue(hue, _) => "Its color genes are {hue.recipe()}."
+    :edge(edge, _) => "Its edge genes are {edge.recipe()}."
+  }
+}
+
 // The bench as the judges saw it.
 pub data Show { key year: Year, plants: List<Plant> }
 

@@ -7,9 +7,18 @@ import ./shows { last_year }
 import ./signals { ring_count }
 
 pub view Tray() {
-  <section class="panel" aria-label="Seed tray">
+  <section id="tray" class="panel" aria-label="Seed tray">
     <header class="toolbar">
       if game.is_opening { <Progress/> } else { <Choices/> }
+      // This holds its place while the buds open, so a late press on their button can't land on it.
+      <button
+        id="go-to-show"
+        class="primary"
+        disabled={game.is_opening}
+        on.click={game.go_to_show()}
+      >
+        "Go to the show for {game.garden.entry().points()} points"
+      </button>
     </header>
     <ul class="tray" tabindex="-1">
       for plant in game.garden.tray { <Seedling plant={plant}/> }
@@ -47,9 +56,6 @@ view Choices() {
   <p class="looks" data-tip="The lens turns a seedling's question marks into answers">
     <Icon name={icons.search}/>"{game.garden.looks_left.with_noun("look", "looks")} left"
   </p>
-  <button id="go-to-show" class="primary" on.click={game.go_to_show()}>
-    "Go to the show for {game.garden.entry().points()} points"
-  </button>
 }
 
 view Seedling(plant: Plant) {

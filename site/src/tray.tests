@@ -32,10 +32,15 @@ test "the lens settles three seedlings' secrets, in the tray or on the bench" {
   expect tab.is_visible("0 looks left") and tab.is_disabled("Use the lens on Dot")
 }
 
-test "nothing can be moved or examined while it's in bud" {
+test "nothing can be moved, examined or shown while it's in bud" {
   tab = open_tab("/")
   start_cross(tab, "Mabel", "Albert")
-  for button in ["Keep Alder", "Set Ivy aside", "Use the lens on Alder"] {
+  for button in [
+    "Keep Alder",
+    "Set Ivy aside",
+    "Use the lens on Alder",
+    "Go to the show for 31 points",
+  ] {
     expect tab.is_disabled(button)
   }
 }
