@@ -32,8 +32,8 @@ test "a prize bloom wins the rosette, and then can't be either parent" {
   raise_seedlings(tab, "Mabel", "Albert")
   champion = tab.texts(css(".tray li:has(.contender) h3"))[0]
   tab.click("Keep {champion}")
-  tab.click("Go to the show for 175 points")
-  expect tab.texts(css(".verdict dd")) == ["75", "100", "175"]
+  tab.click("Go to the show for 225 points")
+  expect tab.texts(css(".verdict dd")) == ["75", "150", "225"]
   expect tab.has_text(css(".verdict figcaption"), champion)
   tab.click("On to year 2")
   expect tab.is_disabled("{champion} as mother") and tab.is_disabled("{champion} as father")

@@ -4,7 +4,7 @@ import ./looks { Edge, Hue }
 import ./plant { Plant }
 
 pub const last_year = 10
-pub const rosette_points = 100
+pub const rosette_points = 150
 
 pub type Year = Int where 1 <= it <= last_year
 
@@ -20,7 +20,7 @@ pub table wish_of(year: Year) -> Wish {
   6    => :form(:peony)
   7    => :edge(:fringed, 40)
   8    => :form(:golden_heart)
-  9    => :hue(:dusk, 60)
+  9    => :hue(:dusk, 40)
   else => :form(:centifolia)
 }
 

@@ -17,7 +17,7 @@ const ivory_eye = Plant { id: 2, genome: Genome { a: (5, 5), b: (4, 4), c: (0, 0
 test "a show pays for every petal, and once for the rosette" {
   show = Show { year: 1, plants: [plum_single, ivory_eye, Plant { ..ivory_eye, id: 3 }] }
   expect show.petals() == 5 + 44 + 44
-  expect show.points() == 193
+  expect show.points() == 243
 }
 
 test "one plant has to meet the whole of a wish" {
