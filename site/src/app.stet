@@ -1,7 +1,9 @@
+import icons { Icon }
 import widgets/dialog
 import widgets/tabs
 import widgets/tooltips
 import ./bloom { Paints }
+import ./ending { Ending }
 import ./game
 import ./glasshouse { Glasshouse }
 import ./judging { Verdict }
@@ -31,13 +33,22 @@ view Page() {
         view label(item) { {item.label} }
       </tabs.Tabs>
       <dl class="standing">
-        <div><dt>"Year"</dt><dd>"{game.garden.year()} of {last_year}"</dd></div>
+        <div><dt>"Year"</dt><dd>"{game.year} of {last_year}"</dd></div>
         <div><dt>"Points"</dt><dd>{game.garden.score().with_commas()}</dd></div>
       </dl>
+      <button
+        class="ghost icon"
+        aria-label="Start over"
+        data-tip="Start over"
+        on.click={game.start_over()}
+      >
+        <Icon name={icons.rotate_ccw}/>
+      </button>
     </header>
     <main>
       <tabs.Panel id="rooms">
         match @room {
+          :glasshouse if game.season == :over => <Ending/>
           :glasshouse => <Glasshouse/>
           :sandbox => <Sandbox/>
         }

@@ -1,10 +1,13 @@
 // Seeds come only from a Cross, and there's no Cross unless both parents have the organs for it.
+import json { Json }
 import random { Rng }
 import ./genome { Genome }
 
 pub type Cross { pub readonly mother: Genome, pub readonly father: Genome }
   claim @mother.flower().can_bear()
   claim @father.flower().can_father()
+
+pub Cross is Json
 
 pub fn Cross.between(mother: Genome, father: Genome) -> Cross? {
   claim (result is not none) == (mother.flower().can_bear() and father.flower().can_father())

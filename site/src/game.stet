@@ -1,14 +1,17 @@
 // The game that's being played, and what the gardener is doing in it.
+import storage
 import widgets/dialog
 import ./cross { Cross }
-import ./garden { Garden, bench_size }
+import ./garden { bench_size }
+import ./journal { Journal }
 import ./plant { Plant }
 import ./shows { Show }
 import ./signals { Reach, ring_count }
 
 const time_for_a_ring = 650ms
 
-pub var garden = Garden()
+live saved = storage.slot("journal", Journal {}, on.outside_change: drop_plans())
+
 var selected_id: Int? = none
 var mother_id: Int? = none
 var father_id: Int? = none
@@ -19,7 +22,10 @@ pub var open_rings: Reach = ring_count
 // The show that has just been held, until the gardener has read its result.
 pub var verdict: Show? = none
 
+pub live garden = @saved.value.garden
+pub live record = @saved.value.record
 pub live season = @garden.season()
+pub live year = if @season == :over { @garden.shows.size } else { @garden.year() }
 pub live wish = shows.wish_of(@garden.year())
 pub live free_pots = bench_size - @garden.bench.size
 pub live is_opening = @open_rings < ring_count
@@ -53,7 +59,7 @@ pub fn toggle_father(id: Int) {
 pub fn sow() {
   (some(bearer), some(sire)) = (@mother_id, @father_id) else return
   luck = Random.below(1_000_000_000)
-  if not @garden.sow(bearer, sire, luck) { return }
+  if not @saved.change(it => it.garden.sow(bearer, sire, luck)) { return }
   (@mother_id, @father_id) = (none, none)
   @selected_id = @garden.tray.first()?.id
   open_buds()
@@ -77,13 +83,13 @@ pub fn skip_opening() {
 }
 
 pub fn keep(id: Int) {
-  if @garden.keep(id) { select(id) }
+  if @saved.change(it => it.garden.keep(id)) { select(id) }
 }
 
-pub fn set_aside(id: Int) { @garden.set_aside(id) }
+pub fn set_aside(id: Int) { @saved.change(it => it.garden.set_aside(id)) }
 
 pub fn examine(id: Int) {
-  @garden.examine(id)
+  @saved.change(it => it.garden.examine(id))
   select(id)
 }
 
@@ -91,7 +97,7 @@ pub action go_to_show() {
   skip if running
 
   if @garden.would_die_out() and not await confirm_ending() { return }
-  @garden.hold_show()
+  @saved.change(it => it.garden.hold_show())
   @verdict = @garden.shows.last()
 }
 
@@ -106,3 +112,29 @@ fn confirm_ending() -> Bool {
 }
 
 pub fn close_verdict() { @verdict = none }
+
+pub action start_over() {
+  skip if running
+
+  if @season != :over and not await confirm_restart() { return }
+  @saved.change(it => it.start_over())
+  @selected_id = none
+  drop_plans()
+}
+
+fn confirm_restart() -> Bool {
+  await dialog.confirm(
+    "Start over?",
+    detail: "You'll lose these plants, and go back to year 1.",
+    accept: "Clear the bench",
+    decline: "Keep playing",
+    is_destructive: true,
+  )
+}
+
+// Forgets whatever was half done, since the garden that it was meant for has changed.
+fn drop_plans() {
+  (@mother_id, @father_id, @verdict) = (none, none, none)
+  go_to_show.stop()
+  skip_opening()
+}

@@ -1,4 +1,5 @@
 // A game. Each year the gardener makes one cross, chooses what to keep, and shows the bench.
+import json { Json }
 import random
 import ./cross { Cross, is_child }
 import ./plant { Origin, Plant }
@@ -24,6 +25,8 @@ pub type Garden {
   claim @bench.size <= bench_size
   claim @shows.size <= last_year
   claim if @cross is none { @tray.is_empty() } else { @shows.size < last_year }
+
+pub Garden is Json
 
 pub fn Garden.new() -> Garden {
   Garden {

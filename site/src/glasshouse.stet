@@ -11,11 +11,7 @@ pub view Glasshouse() {
     <div class="work">
       <Wishes/>
       <Bench/>
-      match game.season {
-        :crossing => <Crossing/>
-        :choosing => <Tray/>
-        :over => {}
-      }
+      if game.season == :choosing { <Tray/> } else { <Crossing/> }
     </div>
     <aside class="panel" aria-label="Close-up">
       if game.selected is some(plant) {

@@ -1,0 +1,59 @@
+import test_tabs { css, open_tab, wait }
+import ./helpers { raise_seedlings, start_cross }
+
+with test_tabs
+
+test "a reload keeps the same seedlings, bench and looks" {
+  tab = open_tab("/")
+  raise_seedlings(tab, "Mabel", "Albert")
+  tab.click("Keep Cora")
+  tab.click("Use the lens on Dot")
+  cards = tab.texts(css(".bench li, .tray li"))
+  tab.reload()
+  expect tab.texts(css(".bench li, .tray li")) == cards
+  expect tab.is_visible("2 looks left")
+}
+
+test "starting over asks first, even while the buds are opening" {
+  tab = open_tab("/")
+  start_cross(tab, "Mabel", "Albert")
+  tab.click("Start over")
+  tab.click("Keep playing")
+  expect tab.count(css(".tray li")) == 9
+  tab.click("Start over")
+  tab.click("Clear the bench")
+  expect tab.count(css(".tray li, .bud")) == 0 and tab.is_visible("Choose a mother and a father")
+}
+
+test "two tabs play one game, and a stale answer in one doesn't hold another year's show" {
+  one = open_tab("/")
+  other = open_tab("/")
+  other.click("Ivy as mother")
+  raise_seedlings(one, "Mabel", "Albert")
+  for name in ["Mabel", "Albert", "Ivy"] { other.click("Set {name} aside") }
+  helpers.go_to_show(other)
+  expect other.is_visible("Show them anyway")
+
+  one.click("Keep Ivy")
+  helpers.go_to_show(one)
+  one.click("On to year 2")
+  raise_seedlings(one, "Ivy", "Ivy")
+  wait(1s)
+  expect not other.is_visible("Show them anyway")
+  expect other.texts(css(".standing dd")) == ["2 of 10", "13"]
+  expect other.texts(css(".tray li")) == one.texts(css(".tray li"))
+}
+
+test "a saved game whose cross has a sterile parent is refused" {
+  tab = open_tab("/")
+  raise_seedlings(tab, "Mabel", "Albert")
+  text = tab.stored(:local, "journal") else panic("the game is saved")
+  tab.store(:local, "journal", text.replace(`"c":[5,0]`, `"c":[0,0]`))
+  tab.reload()
+  expect tab.is_visible("Choose a mother and a father")
+}
+
+test "random play never breaks the page" {
+  set_time_limit(2m)
+  open_tab("/").run_random_steps(300)
+}
