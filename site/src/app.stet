@@ -1,7 +1,9 @@
 import icons { Icon }
 import widgets/dialog
 import widgets/tabs
+import widgets/toasts
 import widgets/tooltips
+import ./album { Album }
 import ./bloom { Paints }
 import ./ending { Ending }
 import ./game
@@ -13,6 +15,7 @@ import ./shows { last_year }
 table Room   | label: Str {
   glasshouse | "Glasshouse"
   sandbox    | "Signals"
+  album      | "Album"
 }
 
 view Page() {
@@ -51,11 +54,13 @@ view Page() {
           :glasshouse if game.season == :over => <Ending/>
           :glasshouse => <Glasshouse/>
           :sandbox => <Sandbox/>
+          :album => <Album/>
         }
       </tabs.Panel>
     </main>
     if game.verdict is some(show) { <Verdict show={show}/> }
     <dialog.ConfirmDialog/>
+    <toasts.ToastList/>
     <tooltips.Tooltips/>
   </div>
 }

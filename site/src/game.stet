@@ -1,7 +1,9 @@
 // The game that's being played, and what the gardener is doing in it.
 import storage
 import widgets/dialog
+import widgets/toasts
 import ./cross { Cross }
+import ./forms { Form }
 import ./garden { bench_size }
 import ./journal { Journal }
 import ./plant { Plant }
@@ -19,10 +21,14 @@ var father_id: Int? = none
 // How far the buds in the tray have opened.
 pub var open_rings: Reach = ring_count
 
+// The forms in the tray that are new to the album, which are announced once the buds have opened.
+var discoveries: List<Form> = []
+
 // The show that has just been held, until the gardener has read its result.
 pub var verdict: Show? = none
 
 pub live garden = @saved.value.garden
+pub live album = @saved.value.album
 pub live record = @saved.value.record
 pub live season = @garden.season()
 pub live year = if @season == :over { @garden.shows.size } else { @garden.year() }
@@ -59,7 +65,7 @@ pub fn toggle_father(id: Int) {
 pub fn sow() {
   (some(bearer), some(sire)) = (@mother_id, @father_id) else return
   luck = Random.below(1_000_000_000)
-  if not @saved.change(it => it.garden.sow(bearer, sire, luck)) { return }
+  @discoveries = @saved.change(it => it.sow(bearer, sire, luck)) else return
   (@mother_id, @father_id) = (none, none)
   @selected_id = @garden.tray.first()?.id
   open_buds()
@@ -75,11 +81,23 @@ action open_buds() {
     await sleep(time_for_a_ring)
     @open_rings = ring
   }
+
+  announce_discoveries()
 }
 
 pub fn skip_opening() {
   open_buds.stop()
   @open_rings = ring_count
+  announce_discoveries()
+}
+
+fn announce_discoveries() {
+  if @discoveries.is_empty() { return }
+  toasts.show(
+    "New in your album: {@discoveries.map(form => form.label).join(", ")}",
+    kind: :success,
+  )
+  @discoveries = []
 }
 
 pub fn keep(id: Int) {

@@ -1,14 +1,32 @@
 // All that's saved: the game in hand, and what outlasts it.
 import json { Json }
+import ./forms { Form }
 import ./garden { Garden }
+import ./plant { Plant }
 
 pub data Journal {
   garden: Garden = Garden(),
   // The best score of the games before this one.
   record: Int = 0,
+  album: Map<Form, Plant> = Map(),
 }
 
 pub Journal is Json
+
+// Returns the forms that are new to the album, or none if the cross can't be made.
+pub fn Journal.sow(edit self, mother_id: Int, father_id: Int, luck: Int) -> List<Form>? {
+  if not @garden.sow(mother_id, father_id, luck) { return none }
+  missing = Form.all.filter(form => not @album.has(form))
+  for plant in copy @garden.tray { @press(plant) }
+  missing.filter(form => @album.has(form))
+}
+
+fn Journal.press(edit self, plant: Plant) {
+  if plant.origin is not :seed(_, _) { return }
+  form = plant.form() else return
+  if @album.get(form) is some(pressed) and pressed.petals() >= plant.petals() { return }
+  @album[form] = plant
+}
 
 pub fn Journal.start_over(edit self) {
   claim @record == max(old @record, old @garden.score())
