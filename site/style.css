@@ -13,13 +13,16 @@
   --gold: #f0c75e;
   --alarm: #ffa392;
   --line: #ffffff1f;
+}
+
+.dark {
   --background: #0e1c17;
   --foreground: #f6efdc;
   --card: #172b23;
   --popover: #172b23;
   --muted: #21382e;
-  --secondary: #2c4a3d;
-  --accent: #3a5f4e;
+  --secondary: #29453a;
+  --accent: #315243;
   --border: #31493e;
   --muted-foreground: #aec0b1;
 }
@@ -51,4 +54,9 @@ h2 { font-size: 1.35rem; }
   font-size: 0.75rem;
   line-height: 1.3rem;
   text-align: center;
+}
+
+@media (max-width: 44rem) {
+  .panel { padding: 0.7rem; }
+  .actions button:not(.icon) { padding-inline: 0.4rem; font-size: 0.78rem; }
 }

@@ -8,3 +8,11 @@ main { padding: 0.75rem 0 0; }
 .standing div { display: flex; gap: 0.4rem; align-items: baseline; }
 .standing dt { color: var(--faint); font-size: 0.8rem; }
 .standing dd { margin: 0; font: 1.35rem var(--font-heading); }
+
+@media (max-width: 44rem) {
+  .page { padding-inline: 0.6rem; }
+  header { gap: 0 0.5rem; }
+  h1 { width: 100%; font-size: 1.6rem; }
+  .standing { margin: 0 auto 0 0; }
+  .rooms { order: 1; width: 100%; }
+}

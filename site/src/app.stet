@@ -23,7 +23,7 @@ view Page() {
 
   <div class="dark page">
     <Paints/>
-    <header>
+    <header id="top">
       <h1>"More Petals, " <em>"Fewer Seeds"</em></h1>
       <tabs.Tabs
         id="rooms"

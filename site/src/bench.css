@@ -28,3 +28,11 @@ li { display: flex; flex-direction: column; margin: 0; }
 
 .age { position: absolute; bottom: 1.05rem; left: 50%; translate: -50%; padding-inline: 0.25rem; border-radius: 3px; background: var(--cream); color: var(--ink); font-size: 0.66rem; white-space: nowrap; rotate: -3deg; }
 .age.last { background: #521a12; color: var(--cream); }
+
+@media (max-width: 44rem) {
+  .bench { --head-size: 6.6rem; display: flex; flex-wrap: wrap; row-gap: 0.6rem; justify-content: center; }
+  li { width: 33.3%; }
+
+  /* A second shelf with nothing growing on it needs no headroom. */
+  .vacant:nth-child(4) .stand, .vacant:nth-child(4) + li .stand { height: 3.8rem; }
+}

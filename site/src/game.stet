@@ -15,6 +15,7 @@ const time_for_a_ring = 650ms
 live saved = storage.slot("journal", Journal {}, on.outside_change: drop_plans())
 
 var selected_id: Int? = none
+pub var is_sheet_open = false
 var mother_id: Int? = none
 var father_id: Int? = none
 
@@ -50,7 +51,15 @@ pub fn open_rings_of(plant: Plant) -> Reach {
   if @garden.on_bench(plant.id) is none { @open_rings } else { ring_count }
 }
 
-pub fn select(id: Int) { @selected_id = id }
+fn select(id: Int) { @selected_id = id }
+
+// A narrow screen has no room for the close-up beside the bench, so there it opens in a sheet.
+pub fn look_at(id: Int) {
+  select(id)
+  @is_sheet_open = Window.matches_media("(max-width: 68rem)")
+}
+
+pub fn close_sheet() { @is_sheet_open = false }
 
 pub fn toggle_mother(id: Int) {
   @mother_id = if @mother_id == id { none } else { id }
@@ -129,7 +138,10 @@ fn confirm_ending() -> Bool {
   )
 }
 
-pub fn close_verdict() { @verdict = none }
+pub fn close_verdict() {
+  @verdict = none
+  Window.scroll_into_view("top")
+}
 
 pub action start_over() {
   skip if running

@@ -31,3 +31,17 @@ test "the close-up, its diagram and the pot all show the same plant" {
   ]
   expect tab.count(css(".carried")) == 7 and tab.count(css(".carried.signal-a")) == 7
 }
+
+test "on a phone everything fits, and a flower's close-up opens in a sheet" {
+  set_time_limit(2m)
+  tab = open_tab("/")
+  tab.resize(360, 740)
+  helpers.raise_seedlings(tab, "Mabel", "Albert")
+  tab.click("Look at Ivy")
+  expect tab.is_visible(css("dialog .variety", text: "Primrose green ruff · 13 petals · fertile"))
+  tab.click("Close")
+  for room in ["Signals", "Album", "Glasshouse"] {
+    tab.click(room)
+    expect not tab.overflows_horizontally(css("html"))
+  }
+}

@@ -26,3 +26,7 @@ dd { margin: 0; }
 @keyframes pin {
   from { opacity: 0; scale: 1.6; }
 }
+
+@media (max-width: 44rem) {
+  .wishes { grid-template-columns: repeat(3, 78%); overflow-x: auto; }
+}

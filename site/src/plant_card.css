@@ -44,3 +44,7 @@ h3 { font-size: 1.05rem; line-height: 1.25; }
 
 .secret { padding-inline: 0.22rem; border: 1px solid var(--signal); border-radius: 5px; background: var(--signal); color: var(--ink); font-weight: 700; line-height: 1.3; }
 .unsure { border-style: dashed; background: none; color: var(--signal); font-weight: 400; }
+
+@media (max-width: 44rem) {
+  .head.selected::before { inset: -8%; }
+}

@@ -13,7 +13,7 @@ pub view Head(plant: Plant, open_rings: Reach = ring_count) {
     class="plain head"
     class.selected={game.selected?.id == plant.id}
     aria-label="Look at {plant.name()}"
-    on.click={game.select(plant.id)}
+    on.click={game.look_at(plant.id)}
   >
     <Portrait plant={plant} open_rings={open_rings}/>
     if open_rings == ring_count and game.wish.is_met_by(plant) {

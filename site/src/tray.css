@@ -12,4 +12,9 @@
 
 li { position: relative; display: flex; flex-direction: column; margin: 0; padding: 0.5rem 0.25rem; border-radius: 10px; background: #0003; }
 .tag { position: absolute; top: 0.4rem; left: 0.4rem; z-index: 2; padding-inline: 0.4rem; border-radius: 3px; background: var(--cream); color: var(--ink); font-size: 0.72rem; rotate: -6deg; }
+.dying-out { color: var(--alarm); }
 .looks { display: flex; gap: 0.3rem; align-items: center; color: var(--faint); font-size: 0.875rem; }
+
+@media (max-width: 44rem) {
+  .tray { --head-size: 5.6rem; grid-template-columns: repeat(auto-fill, minmax(6.4rem, 1fr)); gap: 0.3rem; }
+}
