@@ -57,3 +57,19 @@ test "buds that are opened early stay open" {
   wait(1s)
   expect tab.count(css(".bud")) == 0
 }
+
+test "a plant is offered only as the parent that it has the organs for" {
+  tab = open_tab("/")
+  no_pollen = `{"id":0,"genome":{"a":[5,5],"b":[4,4],"c":[2,2]}}`
+  no_center = `{"id":1,"genome":{"a":[5,5],"b":[7,7],"c":[5,5]}}`
+  tab.store(:local, "journal", `{"garden":{"bench":[` + no_pollen + "," + no_center + "]}}")
+  tab.reload()
+  expect tab.texts(css(".bench .fertility")) == ["mother only", "father only"]
+  expect tab.is_disabled("Mabel as father") and tab.is_disabled("Albert as mother")
+
+  // Each parent's plain copy covers for the other's bold one.
+  helpers.raise_seedlings(tab, "Mabel", "Albert")
+  expect tab.texts(css(".tray .facts"))[..8].all(text => text == "5 petals · fertile")
+  expect tab.texts(css(".tray li:first-child .secret")) == ["B7", "C2"]
+  expect tab.is_visible("Raised from Mabel × Albert")
+}

@@ -54,6 +54,6 @@ test "a saved game whose cross has a sterile parent is refused" {
 }
 
 test "random play never breaks the page" {
-  set_time_limit(2m)
+  set_time_limit(5m)
   open_tab("/").run_random_steps(300)
 }

@@ -42,9 +42,11 @@ test "every flower's picture has exactly the organs that its diagram lists" {
   set_time_limit(5m)
   tab = open_sandbox()
   for a in 0..=7 {
+    tab.type("Reach of A", "{a}")
     for b in 0..=7 {
+      tab.type("Reach of B", "{b}")
       for c in 0..=7 {
-        slide(tab, Flower { a, b, c })
+        tab.type("Reach of C", "{c}")
         expect drawn_organs(tab, "figure") == tab.texts(css(".listed"))
       }
     }
