@@ -27,10 +27,12 @@
   --muted-foreground: #aec0b1;
 }
 
-body { background: radial-gradient(70rem 36rem at 35% 4rem, #214234, transparent) no-repeat var(--ink); }
+body { min-height: 100dvh; background: radial-gradient(70rem 36rem at 35% 4rem, #214234, transparent) no-repeat var(--ink); }
 h1, h2, h3, p { margin: 0; }
 h1, h2, h3 { font-family: var(--font-heading); font-weight: 500; letter-spacing: 0; }
 h2 { font-size: 1.35rem; }
+
+[role="tabpanel"] { border-radius: 14px; outline-color: #f0c75e55; }
 
 .panel { padding: 1rem; border: 1px solid var(--line); border-radius: 14px; background: var(--card); }
 .hint { color: var(--faint); font-size: 0.875rem; }

@@ -49,12 +49,12 @@ pub view Sandbox() {
 }
 
 view Slider(signal: Signal, edit reach: Reach) {
-  <label class="slider signal-{signal.name}">
+  <div class="slider signal-{signal.name}">
     <span>
       <b class="letter">{signal.letter}</b>" {@reach.with_noun("ring", "rings")}, {signal.source}"
     </span>
     <input type="range" min="0" max="7" aria-label="Reach of {signal.letter}" value={edit @reach}/>
-  </label>
+  </div>
 }
 
 table recipe(organ: Organ) -> Str {
