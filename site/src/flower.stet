@@ -47,6 +47,7 @@ pub fn Flower.whorl(self, ring: Ring) -> Whorl {
 pub fn Flower.diagram(self) -> List<Whorl> {
   claim result.size == ring_count
   claim every at in 0..ring_count { result[at].ring == at + 1 }
+  claim every whorl in result { whorl.organ == @mix_in(whorl.ring).organ() }
 
   rings.map(ring => @whorl(ring))
 }
@@ -88,6 +89,8 @@ pub proof fn same_signals_make_same_organ(
 }
 
 pub proof fn showiest_flowers_are_sterile(flower: Flower) {
+  claim flower.petals()
+    == flower.diagram().sum(whorl => if whorl.organ == :petal { Int(whorl.count) } else { 0 })
   claim 0 <= flower.petals() <= 100
   claim if flower.petals() > 70 { flower.is_sterile() }
 }
