@@ -10,6 +10,9 @@ test "the bench starts with three labeled heirlooms and two empty pots" {
     == ["5 petals · fertile", "13 petals · fertile", "13 petals · fertile"]
   expect tab.texts(css(".bench .secret")) == ["B5", "C0", "A7", "C0", "A7", "B6", "C2"]
   expect tab.count(css(".vacant")) == 2
+  for at, hue in ["blush", "coral", "primrose"] {
+    expect tab.count(css(".potted:nth-child({at + 1}) .bloom.tint-{hue}")) == 1
+  }
 }
 
 test "the close-up, its diagram and the pot all show the same plant" {

@@ -2,8 +2,8 @@
 figure { width: min(100%, 33rem); margin: 0 auto; text-align: center; }
 figcaption { margin-top: 0.75rem; }
 
-.slider { --primary: var(--signal); --primary-text: var(--signal); display: grid; grid-template-columns: 17rem 1fr; align-items: center; font-weight: 400; }
-.slider input { width: 100%; accent-color: var(--signal); }
+.slider { display: grid; grid-template-columns: 17rem 1fr; align-items: center; font-weight: 400; }
+.slider input { width: 100%; }
 .looks { display: grid; grid-template-columns: 1fr 1fr; gap: 1rem; }
 
 .recipes {
