@@ -1,18 +1,19 @@
 // The names that gardeners give to flowers, going by their diagrams.
 import ./flower { Flower, rings }
 
-pub table Form | label: Str     | description: Str                                         | example: Flower {
-  single       | "single"       | "One ring of petals, as the bees intended."              | Flower { a: 3, b: 4, c: 5 }
-  semi_double  | "semi-double"  | "Two rings of petals, and fully fertile."                | Flower { a: 5, b: 4, c: 4 }
-  double       | "double"       | "Three rings of petals, and fully fertile."              | Flower { a: 5, b: 5, c: 3 }
-  peony        | "peony"        | "Four or five rings of petals, and still fully fertile." | Flower { a: 5, b: 6, c: 2 }
-  hose_in_hose | "hose-in-hose" | "B reaches the rim, so even the sepals are petals."      | Flower { a: 5, b: 6, c: 5 }
-  ruff         | "green ruff"   | "A and C leave a gap, and green leaves fill it."         | Flower { a: 3, b: 5, c: 3 }
-  button       | "button"       | "A working center, but no pollen. It can only be a mother." | Flower { a: 5, b: 4, c: 2 }
-  powder_puff  | "powder puff"  | "Pollen stalks right to the center. It can only be a father." | Flower { a: 5, b: 7, c: 5 }
-  golden_heart | "golden heart" | "Four or more rings of petals, with only pollen in the middle." | Flower { a: 7, b: 7, c: 2 }
-  green_rose   | "green rose"   | "No C and a short A leave more green rings than petal ones." | Flower { a: 3, b: 4, c: 0 }
-  green_eye    | "green eye"    | "No C at all, and petals crowding a green center."       | Flower { a: 7, b: 5, c: 0 }
+// A description is all that the judges say of a form, so it has to fit that form and no other.
+pub table Form | label: Str     | description: Str | example: Flower {
+  single       | "single"       | "One ring of petals, sepals at the rim and nowhere else, and fully fertile." | Flower { a: 3, b: 4, c: 5 }
+  semi_double  | "semi-double"  | "Two rings of petals, sepals at the rim and nowhere else, and fully fertile." | Flower { a: 5, b: 4, c: 4 }
+  double       | "double"       | "Three rings of petals, sepals at the rim and nowhere else, and fully fertile." | Flower { a: 5, b: 5, c: 3 }
+  peony        | "peony"        | "Four or five rings of petals, no sepals inside the rim, and still fully fertile." | Flower { a: 5, b: 6, c: 2 }
+  hose_in_hose | "hose-in-hose" | "One to three rings of petals, no sepals even at the rim, and fully fertile." | Flower { a: 5, b: 6, c: 5 }
+  ruff         | "green ruff"   | "Some petals, green sepals inside the rim, and fully fertile." | Flower { a: 3, b: 5, c: 3 }
+  button       | "button"       | "Some petals, a working center, but no pollen. It can only be a mother." | Flower { a: 5, b: 4, c: 2 }
+  powder_puff  | "powder puff"  | "One to three rings of petals, and pollen stalks at the center. It can only be a father." | Flower { a: 5, b: 7, c: 5 }
+  golden_heart | "golden heart" | "Four or more rings of petals, and pollen stalks at the center." | Flower { a: 7, b: 7, c: 2 }
+  green_rose   | "green rose"   | "No C at all, some petals, and more green rings than petal ones." | Flower { a: 3, b: 4, c: 0 }
+  green_eye    | "green eye"    | "No C at all, four or more rings of petals, and a green center." | Flower { a: 7, b: 5, c: 0 }
   centifolia   | "centifolia"   | "A and B everywhere, and no C. A hundred petals, and not one seed." | Flower { a: 7, b: 7, c: 0 }
 }
 
@@ -47,9 +48,4 @@ table spent_form(can_bear: Bool, can_father: Bool, petal_rings: Int) -> Form {
   _    | _    | 1..=3 => :green_rose
   _    | _    | 7     => :centifolia
   _    | _    | _     => :green_eye
-}
-
-test "each form's example is of that form" {
-  form = each(Form.all)
-  expect form_of(form.example) == form
 }

@@ -1,6 +1,10 @@
 import test_tabs { BrowserTab, css }
-import ./flower { rings }
+import ./flower { Flower, rings }
 import ./signals { Organ }
+
+pub fn all_flowers() -> List<Flower> {
+  List.filled_by(512, at => Flower { a: at / 64, b: at / 8 % 8, c: at % 8 })
+}
 
 // Counts the shapes in each ring of a picture, and words them as a diagram would.
 pub fn drawn_organs(tab: BrowserTab, picture: Str) -> List<Text> {
