@@ -1,9 +1,20 @@
+import json { Json }
 import test_tabs { BrowserTab, css }
+import ./cross { Cross }
 import ./flower { Flower, rings }
+import ./genome { Genome }
+import ./plant { Plant }
+import ./shows { Show, Year }
 import ./signals { Organ }
+import ./stock
 
 pub fn all_flowers() -> List<Flower> {
   List.filled_by(512, at => Flower { a: at / 64, b: at / 8 % 8, c: at % 8 })
+}
+
+// A genome that shows this flower, and hides nothing.
+pub fn true_breeding(flower: Flower) -> Genome {
+  Genome { a: (flower.a, flower.a), b: (flower.b, flower.b), c: (flower.c, flower.c) }
 }
 
 // Counts the shapes in each ring of a picture, and words them as a diagram would.
@@ -17,6 +28,29 @@ pub fn drawn_organs(tab: BrowserTab, picture: Str) -> List<Text> {
   }
 
   found
+}
+
+pub fn heirloom(id: Int) -> Plant { Plant { id, genome: stock.heirlooms[id] } }
+
+// Opens a saved game in the spring of `year`, whose earlier shows all had an empty bench.
+pub fn load_game(tab: BrowserTab, bench: List<Plant>, year: Year = 1) {
+  held = List.filled_by(year - 1, at => Show { year: at + 1, plants: [] })
+  load_save(tab, SavedGarden { bench, shows: held })
+}
+
+// A Garden's saved form, whose fields a test is free to set.
+pub data SavedGarden {
+  bench: List<Plant>,
+  tray: List<Plant> = [],
+  cross: Cross? = none,
+  shows: List<Show> = [],
+}
+
+pub SavedGarden is Json
+
+pub fn load_save(tab: BrowserTab, garden: SavedGarden) {
+  tab.store(:local, "journal", `{"garden":` + json.encode(garden) + "}")
+  tab.reload()
 }
 
 pub fn start_cross(tab: BrowserTab, mother: Str, father: Str) {

@@ -1,5 +1,5 @@
 import test_tabs { BrowserTab, css, open_tab }
-import ./helpers { go_to_show, raise_seedlings }
+import ./helpers { go_to_show, heirloom, load_game, raise_seedlings }
 
 with test_tabs
 
@@ -7,6 +7,24 @@ fn idle_year(tab: BrowserTab) {
   raise_seedlings(tab, "Mabel", "Mabel")
   go_to_show(tab)
   tab.press("escape")
+}
+
+test "the judges name each wish two years ahead, in the same words that they judge it by" {
+  labels: List<Text> = [
+    "Any bloom with 40+ petals", "Any crimson bloom", "A double", "Any bloom with 60+ petals",
+    "A plum bloom with 20+ petals", "A peony", "A fringed bloom with 40+ petals", "A golden heart",
+    "A dusk bloom with 40+ petals", "A centifolia",
+  ]
+  tab = open_tab("/")
+  for year in 1..=last_year {
+    ahead = [year, year + 1, year + 2].filter(it => it <= last_year)
+    load_game(tab, [heirloom(0)], year: year)
+    expect tab.texts(css(".wishes span")) == ahead.map(it => labels[it - 1])
+    expect tab.texts(css(".wishes span + small")) == ahead.map(it => wish_of(it).tip())
+    raise_seedlings(tab, "Mabel", "Mabel")
+    go_to_show(tab)
+    expect tab.texts(css(".verdict dt"))[1] == labels[year - 1]
+  }
 }
 
 test "the show pays for the bench, and the year turns" {

@@ -25,6 +25,17 @@ pub table wish_of(year: Year) -> Wish {
 }
 
 pub fn Wish.is_met_by(self, plant: Plant) -> Bool {
+  // The judges take just what they asked for, and one plant has to be all of it.
+  claim if self is :petals(least) { result == (plant.petals() >= least) }
+  claim if self is :form(form) { result == (plant.form() == form) }
+  claim if self is :hue(hue, least) {
+    result == (plant.genome.hue() == hue and plant.petals() >= least)
+  }
+
+  claim if self is :edge(edge, least) {
+    result == (plant.genome.edge() == edge and plant.petals() >= least)
+  }
+
   match self {
     :petals(least) => plant.petals() >= least
     :form(form) => plant.form() == form
@@ -61,6 +72,11 @@ pub fn Show.petals(self) -> Int { @plants.sum(plant => plant.petals()) }
 pub fn Show.winner(self) -> Plant? {
   claim (result is none) == every plant in @plants { not wish_of(@year).is_met_by(plant) }
   claim if result is some(plant) { @plants.has(plant) and wish_of(@year).is_met_by(plant) }
+  claim if result is some(plant) {
+    every rival in @plants {
+      if wish_of(@year).is_met_by(rival) { rival.petals() <= plant.petals() }
+    }
+  }
 
   wish = wish_of(@year)
   @plants.filter(plant => wish.is_met_by(plant)).max_by(plant => plant.petals())
@@ -68,8 +84,26 @@ pub fn Show.winner(self) -> Plant? {
 
 pub fn Show.has_rosette(self) -> Bool { @winner() is not none }
 
-pub fn Show.best(self) -> Plant? { @winner() else @plants.max_by(plant => plant.petals()) }
+pub fn Show.best(self) -> Plant? {
+  claim (result is none) == @plants.is_empty()
+  claim if @winner() is not none { result == @winner() }
+  claim if @winner() is none and result is some(plant) {
+    @plants.has(plant) and every rival in @plants { rival.petals() <= plant.petals() }
+  }
+
+  @winner() else @plants.max_by(plant => plant.petals())
+}
 
 pub fn Show.points(self) -> Int {
+  spec is_won = any plant in @plants { wish_of(@year).is_met_by(plant) }
+  claim result == @plants.sum(plant => plant.flower().petals()) + (if is_won { 150 } else { 0 })
+
   @petals() + (if @has_rosette() { rosette_points } else { 0 })
+}
+
+// A plant is judged on what shows, so a hidden copy can neither win a rosette nor lose one.
+pub proof fn look_alikes_are_judged_alike(wish: Wish, one: Plant, other: Plant) {
+  require one.flower() == other.flower()
+  require one.genome.hue() == other.genome.hue() and one.genome.edge() == other.genome.edge()
+  claim wish.is_met_by(one) == wish.is_met_by(other)
 }

@@ -1,4 +1,8 @@
+import ./flower { Flower }
 import ./genome { Genome }
+import ./helpers { all_flowers, true_breeding }
+import ./looks { Cut, Pigment }
+import ./reading { fits }
 
 const plum_single = Plant {
   id: 0,
@@ -32,4 +36,65 @@ test "the rosette's winner is the best in show, even beside a fuller bloom" {
 test "an empty bench earns nothing" {
   show = Show { year: 1, plants: [] }
   expect show.points() == 0 and show.best() is none
+}
+
+// Reads a label such as "A plum bloom with 20+ petals", and its tip, as a player would.
+fn seems_to_qualify(plant: Plant, label: Str, tip: Str) -> Bool {
+  (wanted, condition) = label.cut_text(" with ")
+  if condition is some(words) {
+    least = words.strip_suffix("+ petals")?.to_int() else panic("it gives a number of petals")
+    if plant.petals() < least { return false }
+  }
+
+  (pigment, cut) = (plant.genome.pigment, plant.genome.cut)
+  if wanted == "Any bloom" { return true }
+  if tip.strip_prefix("Its color genes are ") is some(genes) {
+    return is_pair(genes, pigment.0.name, pigment.1.name)
+  }
+
+  if tip.strip_prefix("Its edge genes are ") is some(genes) {
+    return is_pair(genes, cut.0.name, cut.1.name)
+  }
+
+  fits(tip, plant.flower())
+}
+
+fn is_pair(genes: Str, one: Str, other: Str) -> Bool {
+  genes == "{one} + {other}." or genes == "{other} + {one}."
+}
+
+fn every_look(flower: Flower) -> List<Plant> {
+  var plants = List<Plant>()
+  for pigment in Pigment.all.flat_map(one => Pigment.all.map(other => (one, other))) {
+    for cut in Cut.all.flat_map(one => Cut.all.map(other => (one, other))) {
+      plants.push(Plant { id: 0, genome: Genome { ..true_breeding(flower), pigment, cut } })
+    }
+  }
+
+  plants
+}
+
+test "a plant wins a year's rosette exactly when it fits the judges' words" {
+  set_time_limit(2m)
+  year = each(1..=last_year)
+  (label, tip) = (wish_of(year).label(), wish_of(year).tip())
+  var winners = 0
+  for plant in all_flowers().flat_map(every_look) {
+    has_won = Show { year, plants: [plant] }.has_rosette()
+    expect has_won == seems_to_qualify(plant, label, tip)
+    if has_won { winners += 1 }
+  }
+
+  expect winners > 0
+}
+
+test "a fringed bloom takes two toothed copies, and a pointed one won't do" {
+  (cut, points) = each(
+    ((Cut.toothed, Cut.toothed), 44 + 150),
+    ((Cut.toothed, Cut.smooth), 44),
+    ((Cut.smooth, Cut.toothed), 44),
+    ((Cut.smooth, Cut.smooth), 44),
+  )
+  entrant = Plant { ..ivory_eye, genome: Genome { ..ivory_eye.genome, cut } }
+  expect Show { year: 7, plants: [entrant] }.points() == points
 }
