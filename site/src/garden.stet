@@ -2,7 +2,7 @@
 import json { Json }
 import random
 import ./cross { Cross, is_child }
-import ./plant { Origin, Plant }
+import ./plant { Origin, Plant, lifespan }
 import ./shows { Show, Year, last_year }
 import ./stock
 
@@ -28,7 +28,21 @@ pub type Garden {
 
 pub Garden is Json
 
+// Only this year's seedlings are unknown, which the odds of what they hide rely on. Every move
+// keeps this true. It isn't a claim on Garden, since that would change which saves can be read.
+spec fn only_seedlings_are_unknown(garden: Garden) -> Bool {
+  (every plant in garden.bench { is_known_or_seedling(plant, garden.cross) })
+    and every plant in garden.tray { is_known_or_seedling(plant, garden.cross) }
+}
+
+spec fn is_known_or_seedling(plant: Plant, this_year: Cross?) -> Bool {
+  plant.is_known
+    or (this_year is some(pairing) and is_child(plant.genome, pairing.mother, pairing.father))
+}
+
 pub fn Garden.new() -> Garden {
+  claim only_seedlings_are_unknown(result)
+
   Garden {
     bench: List.filled_by(stock.heirlooms.size, id => Plant { id, genome: stock.heirlooms[id] }),
   }
@@ -39,6 +53,14 @@ pub fn Garden.year(self) -> Year { min(@shows.size + 1, last_year) }
 pub fn Garden.score(self) -> Int { @shows.sum(show => show.points()) }
 
 pub fn Garden.season(self) -> Season {
+  claim (result == :choosing) == (@cross is not none)
+
+  // The game goes on for as long as there's a show to come, and a cross that can be made.
+  claim (result == :crossing)
+    == (@cross is none and @shows.size < last_year and any mother in @bench {
+      any father in @bench { Cross.between(mother.genome, father.genome) is not none }
+    })
+
   if @cross is not none { return :choosing }
   if @shows.size < last_year and can_breed(@bench) { :crossing } else { :over }
 }
@@ -48,7 +70,12 @@ pub fn can_breed(plants: [Plant]) -> Bool {
     and plants.any(plant => plant.flower().can_father())
 }
 
-pub fn Garden.on_bench(self, id: Int) -> Plant? { @bench.first_where(plant => plant.id == id) }
+pub fn Garden.on_bench(self, id: Int) -> Plant? {
+  claim (result is none) == every plant in @bench { plant.id != id }
+  claim if result is some(plant) { plant.id == id and @bench.has(plant) }
+
+  @bench.first_where(plant => plant.id == id)
+}
 
 pub fn Garden.find(self, id: Int) -> Plant? {
   @on_bench(id) else @tray.first_where(plant => plant.id == id)
@@ -69,6 +96,17 @@ pub fn Garden.sow(edit self, mother_id: Int, father_id: Int, luck: Int) -> Bool 
     @tray.size >= seeds_in_a_pod
       and every at in 0..seeds_in_a_pod { is_child(@tray[at].genome, one.genome, other.genome) }
   }
+
+  claim if result and bearer is some(one) and sire is some(other) {
+    @cross == Cross.between(one.genome, other.genome)
+  }
+
+  claim if result {
+    every at in 0..seeds_in_a_pod { not @tray[at].is_known and @tray[at].shows_left == lifespan }
+  }
+
+  claim @looks_left == old @looks_left
+  claim if only_seedlings_are_unknown(old self) { only_seedlings_are_unknown(self) }
 
   if @season() != :crossing { return false }
   mother = @on_bench(mother_id) else return false
@@ -108,6 +146,13 @@ fn raise(pairing: Cross, origin: Origin, first_id: Int, luck: Int) -> List<Plant
 pub fn Garden.keep(edit self, id: Int) -> Bool {
   claim result == (old @bench.size < bench_size and any plant in old @tray { plant.id == id })
   claim is_permutation(@bench + @tray, old @bench + old @tray)
+  claim if result {
+    @bench[..@bench.size - 1] == old @bench and @bench[@bench.size - 1].id == id
+  }
+
+  claim if not result { identical(self, old self) }
+  claim identical(self, Garden { ..old self, bench: @bench, tray: @tray })
+  claim if only_seedlings_are_unknown(old self) { only_seedlings_are_unknown(self) }
 
   if @bench.size == bench_size { return false }
   at = @tray.find_where(plant => plant.id == id) else return false
@@ -118,6 +163,14 @@ pub fn Garden.keep(edit self, id: Int) -> Bool {
 // Moves a plant from the bench to the tray. It can be brought back until the show.
 pub fn Garden.set_aside(edit self, id: Int) {
   claim is_permutation(@bench + @tray, old @bench + old @tray)
+  claim if old @season() == :choosing and old @on_bench(id) is some(plant) {
+    @tray == old @tray + [plant]
+  } else {
+    identical(self, old self)
+  }
+
+  claim identical(self, Garden { ..old self, bench: @bench, tray: @tray })
+  claim if only_seedlings_are_unknown(old self) { only_seedlings_are_unknown(self) }
 
   if @season() != :choosing { return }
   at = @bench.find_where(plant => plant.id == id) else return
@@ -126,8 +179,28 @@ pub fn Garden.set_aside(edit self, id: Int) {
 
 // Spends one look through the lens to learn what a seedling carries.
 pub fn Garden.examine(edit self, id: Int) {
+  spec has_secret = any plant in old @bench + old @tray { plant.id == id and not plant.is_known }
+  claim if has_secret and old @looks_left > 0 {
+    @looks_left == old @looks_left - 1
+      and unknown(@bench) + unknown(@tray) == unknown(old @bench) + unknown(old @tray) - 1
+  } else {
+    identical(self, old self)
+  }
+
+  claim reveals_only(id, old @bench, @bench) and reveals_only(id, old @tray, @tray)
+  claim @cross == old @cross and @shows == old @shows
+  claim if only_seedlings_are_unknown(old self) { only_seedlings_are_unknown(self) }
+
   if @looks_left == 0 { return }
   if learn(edit @bench, id) or learn(edit @tray, id) { @looks_left -= 1 }
+}
+
+spec fn unknown(plants: [Plant]) -> Int { plants.count(plant => not plant.is_known) }
+
+spec fn reveals_only(id: Int, earlier: [Plant], later: [Plant]) -> Bool {
+  later.size == earlier.size and every at, plant in earlier {
+    later[at] == plant or (plant.id == id and later[at] == Plant { ..plant, is_known: true })
+  }
 }
 
 fn learn(edit plants: [Plant], id: Int) -> Bool {
@@ -137,10 +210,25 @@ fn learn(edit plants: [Plant], id: Int) -> Bool {
 }
 
 // The show as it would be if it were held now.
-pub fn Garden.entry(self) -> Show { Show { year: @year(), plants: @bench } }
+pub fn Garden.entry(self) -> Show {
+  claim result.plants == @bench
+  claim if @shows.size < last_year { result.year == @shows.size + 1 }
+
+  Show { year: @year(), plants: @bench }
+}
 
 // The bench as it would be next spring. A winter is long enough to learn what each plant carries.
 pub fn Garden.survivors(self) -> List<Plant> {
+  // Just the plants with a show left come through, a year older and known, and otherwise the same.
+  spec lasting = @bench.filter(plant => plant.shows_left > 1)
+  claim result.size == lasting.size
+  claim every at, plant in result {
+    plant.is_known
+      and plant.shows_left == lasting[at].shows_left - 1
+      and (plant.id, plant.genome, plant.origin)
+        == (lasting[at].id, lasting[at].genome, lasting[at].origin)
+  }
+
   @bench
     .filter(plant => plant.shows_left > 1)
     .map(plant => Plant { ..plant, shows_left: plant.shows_left - 1, is_known: true })
@@ -152,6 +240,11 @@ pub fn Garden.would_die_out(self) -> Bool { @year() < last_year and not can_bree
 pub fn Garden.hold_show(edit self) {
   claim if old @season() != :choosing { identical(self, old self) }
   claim if old @season() == :choosing { @shows == old @shows + [old @entry()] }
+  claim if old @season() == :choosing {
+    @bench == old @survivors() and @cross is none and @looks_left == looks_a_year
+  }
+
+  claim if only_seedlings_are_unknown(old self) { only_seedlings_are_unknown(self) }
 
   // The line never ends early without the gardener's having been able to see it coming.
   claim if old @season() == :choosing and @shows.size < last_year {

@@ -32,6 +32,18 @@ test "the lens works three times a year, and isn't spent on a plant that's known
   expect garden.looks_left == 3
 }
 
+test "a seedling that's kept without a look is known by spring, and lasts three shows" {
+  var garden = sown()
+  expect garden.keep(4) and garden.on_bench(4)?.is_known == false
+  for year in 1..=3 {
+    if year > 1 { expect garden.sow(0, 1, year) }
+    garden.hold_show()
+    expect garden.on_bench(4)?.is_known == (if year < 3 { true } else { none })
+  }
+
+  expect garden.shows.map(show => ids(show.plants)) == List.filled(3, [0, 1, 2, 4])
+}
+
 test "with no seedlings kept, the line dies with the heirlooms" {
   var garden = Garden()
   for year in 1..=3 {

@@ -1,5 +1,5 @@
 import test_tabs { css, open_tab }
-import ./helpers { raise_seedlings, start_cross }
+import ./helpers { go_to_show, raise_seedlings, start_cross }
 
 with test_tabs
 
@@ -30,6 +30,21 @@ test "the lens settles three seedlings' secrets, in the tray or on the bench" {
   tab.click("Use the lens on Basil")
   tab.click("Use the lens on Cora")
   expect tab.is_visible("0 looks left") and tab.is_disabled("Use the lens on Dot")
+}
+
+test "a kept seedling's question marks are gone by spring, and stay gone after the next sowing" {
+  tab = open_tab("/")
+  raise_seedlings(tab, "Mabel", "Albert")
+  tab.click("Keep Alder")
+  expect tab.count(css(".bench .unsure")) > 0
+  go_to_show(tab)
+  tab.click("On to year 2")
+  expect tab.count(css(".bench .unsure")) == 0
+  chips = tab.texts(css(".bench .secrets"))
+
+  raise_seedlings(tab, "Mabel", "Albert")
+  expect tab.texts(css(".bench .secrets")) == chips
+  expect tab.count(css(".tray .unsure")) > 0 and not tab.is_visible("Use the lens on Alder")
 }
 
 test "nothing can be moved, examined or shown while it's in bud" {
