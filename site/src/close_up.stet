@@ -27,7 +27,7 @@ pub view CloseUp(plant: Plant, open_rings: Reach = ring_count) {
       flower={plant.flower()}
       hue={plant.genome.hue()}
       edge={plant.genome.edge()}
-      carried={if plant.is_known { plant.genome.promise() } else { none }}
+      carried={odds.known_promise(plant)}
       open_rings={open_rings}
     />
     if @is_open { <Genes plant={plant}/> }

@@ -34,10 +34,16 @@ pub fn Genome.shown(self, signal: Signal) -> Reach { plainer(signal, @copies(sig
 
 pub fn Genome.carried(self, signal: Signal) -> Reach { bolder(signal, @copies(signal)) }
 
-pub fn Genome.flower(self) -> Flower { Flower { a: @shown(:a), b: @shown(:b), c: @shown(:c) } }
+pub fn Genome.flower(self) -> Flower {
+  claim result.a == min(@a.0, @a.1) and result.b == min(@b.0, @b.1) and result.c == max(@c.0, @c.1)
+
+  Flower { a: @shown(:a), b: @shown(:b), c: @shown(:c) }
+}
 
 // The flower that the carried copies would make, if they all showed.
 pub fn Genome.promise(self) -> Flower {
+  claim result.a == max(@a.0, @a.1) and result.b == max(@b.0, @b.1) and result.c == min(@c.0, @c.1)
+
   Flower { a: @carried(:a), b: @carried(:b), c: @carried(:c) }
 }
 

@@ -1,5 +1,6 @@
 // What a gardener can work out from two parents, without seeing inside any seedling.
 import ./cross { Cross, is_child }
+import ./flower { Flower }
 import ./forms { Form }
 import ./genome { Genome, bolder, plainer }
 import ./looks { Hue }
@@ -56,6 +57,15 @@ fn percent(part: Size, whole: Size) -> Int { (200 * part + whole) / (2 * whole) 
 // What the gardener can tell that a plant hides of one signal. A plant that isn't known yet is a
 // seedling of this year's cross.
 pub fn hunches(subject: Plant, signal: Signal, this_year: Cross?) -> List<Hunch> {
+  spec carried = subject.genome.carried(signal)
+  claim if subject.is_known {
+    if carried == subject.genome.shown(signal) {
+      result.is_empty()
+    } else {
+      result == [Hunch { signal, reach: carried, percent: 100 }]
+    }
+  }
+
   shown = subject.genome.shown(signal)
   if not subject.is_known and this_year is some(pairing) { return deduce(pairing, signal, shown) }
   reach = subject.genome.carried(signal)
@@ -90,4 +100,19 @@ pub proof fn the_truth_is_never_ruled_out(pairing: Cross, child: Genome, signal:
 // Whether the lens could tell the gardener anything new about a plant.
 pub fn is_in_doubt(subject: Plant, this_year: Cross?) -> Bool {
   Signal.all.any(signal => hunches(subject, signal, this_year).any(hunch => hunch.percent < 100))
+}
+
+// The hidden copies that a plant's diagram may mark.
+pub fn known_promise(subject: Plant) -> Flower? {
+  claim if subject.is_known { result == subject.genome.promise() } else { result is none }
+
+  if subject.is_known { subject.genome.promise() } else { none }
+}
+
+// Until the lens is used, two seedlings that look alike can't be told apart by what they hide.
+pub proof fn only_the_lens_tells(pairing: Cross, one: Plant, other: Plant, signal: Signal) {
+  require not one.is_known and not other.is_known and one.flower() == other.flower()
+  claim hunches(one, signal, pairing) == hunches(other, signal, pairing)
+  claim is_in_doubt(one, pairing) == is_in_doubt(other, pairing)
+  claim known_promise(one) == known_promise(other)
 }

@@ -1,0 +1,72 @@
+import test_tabs { BrowserTab, css, open_tab }
+import ./cross { Cross }
+import ./flower { rings }
+import ./genome { Genome }
+import ./helpers { SavedGarden, load_save }
+
+with test_tabs
+
+// These look alike, and a cross of the carrier with itself can give either.
+const carrier = Genome { a: (5, 7), b: (4, 6), c: (5, 2) }
+const plain = Genome { a: (5, 5), b: (4, 4), c: (5, 5) }
+
+// Opens a game whose one seedling, Alder, hasn't been under the lens.
+fn open_seedling(genome: Genome, browser: Str) -> BrowserTab {
+  tab = open_tab("/", browser: browser)
+  load_save(tab, SavedGarden {
+    bench: [Plant { id: 0, genome: carrier }],
+    tray: [Plant { id: 3, genome, origin: :seed("Mabel", "Mabel"), is_known: false }],
+    cross: Cross.between(carrier, carrier),
+  })
+
+  tab.click("Look at Alder")
+  tab
+}
+
+// For each signal, lists the rings that the diagram marks as reached by a hidden copy.
+fn marked_rings(tab: BrowserTab) -> List<List<Int>> {
+  Signal.all.map(
+    signal => rings
+      .filter(
+        ring => tab.count(css(".diagram li:nth-child({ring}) .carried.signal-{signal.name}")) > 0
+      )
+      .map(ring => Int(ring))
+  )
+}
+
+fn all_that_shows(tab: BrowserTab) -> Text {
+  counts =
+    ["*", ".petal", ".stamen", ".lit", ".carried", ".unsure"].map(it => "{tab.count(css(it))}")
+  "{tab.screen()} {counts.join(" ")}"
+}
+
+test "nothing gives away a seedling's hidden copies, in the tray or on the bench" {
+  (one, other) = (open_seedling(carrier, "one"), open_seedling(plain, "other"))
+  expect one.count(css(".carried")) == 0
+  expect all_that_shows(one) == all_that_shows(other)
+
+  for tab in [one, other] { tab.click("Keep Alder") }
+  expect one.count(css(".carried")) == 0
+  expect all_that_shows(one) == all_that_shows(other)
+
+  for tab in [one, other] { tab.click("Use the lens on Alder") }
+  expect all_that_shows(one) != all_that_shows(other)
+}
+
+test "the lens turns the chances into answers, and marks each hidden copy's rings" {
+  tab = open_seedling(carrier, "one")
+  expect tab.texts(css(".tray .secret")) == ["A7?", "B6?", "C2?"]
+  expect tab.texts(css(".genes em"))
+    == [", may hide 7 (67%)", ", may hide 6 (67%)", ", may hide 2 (67%)"]
+
+  tab.click("Use the lens on Alder")
+  expect tab.texts(css(".tray .secret")) == ["A7", "B6", "C2"]
+  expect marked_rings(tab) == [[1, 2, 3, 4, 5, 6, 7], [1, 2, 3, 4, 5, 6], [6, 7]]
+}
+
+test "the lens can find that a seedling hides nothing" {
+  tab = open_seedling(plain, "one")
+  tab.click("Use the lens on Alder")
+  expect tab.texts(css(".tray .secrets")) == ["hides nothing"]
+  expect tab.count(css(".carried")) == 0
+}
