@@ -1,11 +1,17 @@
 // Where each organ goes in a picture of a flower, which is seen from above and has a radius of 100.
-import ./flower { Flower, Whorl }
+import ./flower { Flower, Whorl, count_of }
 import ./signals { Organ, Ring }
 
 // One organ, which points away from the center. Its angle is in degrees.
 pub data Part { organ: Organ, angle: F64, length: F64, width: F64 }
 
 pub data Layer { ring: Ring, parts: List<Part> }
+
+// There are only so many quirks, since a huge one would drown the angles that it's added to.
+const quirk_count = 360
+
+type Quirk = Int where 0 <= it < quirk_count
+type Wobble = F64 where -1.0 <= it <= 1.0
 
 // Turning each ring by this much from the last keeps its organs over the gaps, as plants do.
 const golden_angle = 137.5
@@ -21,13 +27,24 @@ pub fn layers(bloom: Flower, quirk: Int) -> List<Layer> {
       and every part in result[at].parts { part.organ == whorl.organ }
   }
 
+  // Every organ is large enough to see, and fits in the picture.
+  claim every layer in result {
+    every part in layer.parts { 5.0 <= part.length <= 100.0 and 5.0 <= part.width <= 100.0 }
+  }
+
   bloom.diagram().map(whorl => Layer {
     ring: whorl.ring,
-    parts: List.filled_by(whorl.count, at => place(whorl, at, quirk)),
+    parts: List.filled_by(whorl.count, at => place(whorl, at, quirk.floor_mod(quirk_count))),
   })
 }
 
-fn place(whorl: Whorl, at: Int, quirk: Int) -> Part {
+fn place(whorl: Whorl, at: Int, quirk: Quirk) -> Part {
+  proved require 0 <= at < whorl.count
+  proved require whorl.count == count_of(whorl.organ, whorl.ring)
+  claim result.organ == whorl.organ
+  claim 5.0 <= result.length <= 100.0
+  claim 5.0 <= result.width <= 100.0
+
   (count, position) = (F64(whorl.count), F64(at))
   wobble = noise(F64(quirk) * 7.31 + F64(whorl.ring) * 3.17 + position)
   full_length = length_of(whorl.organ, whorl.ring)
@@ -76,6 +93,6 @@ fn width_of(whorl: Whorl, length: F64) -> F64 {
 }
 
 // Gives a number from -1 to 1 that looks random, but is the same each time.
-fn noise(x: F64) -> F64 {
+fn noise(x: F64) -> Wobble {
   ((x * 12.9898).sin_full_range() * 43758.5453).floor_mod(1.0) * 2.0 - 1.0
 }

@@ -13,7 +13,7 @@ pub data Whorl { key ring: Ring, organ: Organ, count: Count }
 
 // Petals are packed tighter toward the center, so the rings that cost a plant its fertility are
 // also the ones that are worth the most.
-fn count_of(organ: Organ, ring: Ring) -> Count {
+pub fn count_of(organ: Organ, ring: Ring) -> Count {
   counts = match organ {
     :sepal => [5, 5, 8, 8, 8, 8, 5]
     :petal => [5, 5, 8, 13, 18, 21, 30]

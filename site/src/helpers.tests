@@ -12,6 +12,14 @@ pub fn all_flowers() -> List<Flower> {
   List.filled_by(512, at => Flower { a: at / 64, b: at / 8 % 8, c: at % 8 })
 }
 
+// Each of these has one organ in all seven rings, so between them they have every kind of ring.
+pub const uniform_flowers = [
+  Flower { a: 0, b: 0, c: 0 },
+  Flower { a: 7, b: 7, c: 0 },
+  Flower { a: 0, b: 7, c: 7 },
+  Flower { a: 0, b: 0, c: 7 },
+]
+
 // A genome that shows this flower, and hides nothing.
 pub fn true_breeding(flower: Flower) -> Genome {
   Genome { a: (flower.a, flower.a), b: (flower.b, flower.b), c: (flower.c, flower.c) }
