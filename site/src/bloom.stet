@@ -6,7 +6,7 @@ import ./plant { Plant }
 import ./signals { Organ, Reach, ring_count }
 
 // Each outline starts at the flower's center, points up, and is 100 long. Its open lines are veins.
-table outline(organ: Organ, edge: Edge) -> Literal {
+pub table outline(organ: Organ, edge: Edge) -> Literal {
   :sepal  | _        => "M0 0C-26-26-24-62 0-100C24-62 26-26 0 0ZM0-10V-88"
   :stamen | _        => "M-2 0L-1.4-84C-12-84-11-101 0-100C11-101 12-84 1.4-84L2 0Z"
   :carpel | _        => "M0 0C-16-30-31-52-30-72C-28-108 28-108 30-72C31-52 16-30 0 0Z"

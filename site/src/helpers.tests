@@ -1,11 +1,13 @@
 import json { Json }
-import test_tabs { BrowserTab, css }
+import test_tabs { BrowserTab, css, open_tab }
+import ./bloom { outline }
 import ./cross { Cross }
 import ./flower { Flower, rings }
 import ./genome { Genome }
+import ./looks { Edge }
 import ./plant { Plant }
 import ./shows { Show, Year }
-import ./signals { Organ }
+import ./signals { Organ, Signal }
 import ./stock
 
 pub fn all_flowers() -> List<Flower> {
@@ -25,6 +27,12 @@ pub fn true_breeding(flower: Flower) -> Genome {
   Genome { a: (flower.a, flower.a), b: (flower.b, flower.b), c: (flower.c, flower.c) }
 }
 
+// Matches the shapes that have both an organ's paint and its outline.
+pub fn shapes_of(organ: Organ, edges: [Edge]) -> Text {
+  outlines = edges.map(edge => "[d='{outline(organ, edge)}']")
+  ".{organ.name}:is({outlines.join(", ")})"
+}
+
 // Counts the shapes in each ring of a picture, and words them as a diagram would.
 pub fn drawn_organs(tab: BrowserTab, picture: Str) -> List<Text> {
   var found = List<Text>()
@@ -34,6 +42,10 @@ pub fn drawn_organs(tab: BrowserTab, picture: Str) -> List<Text> {
       if count > 0 { found.push("{count} {organ.noun}") }
     }
   }
+
+  // A shape only counts as what it's labeled if it looks the part, and there are no others.
+  known = Organ.all.map(organ => shapes_of(organ, Edge.all)).join(", ")
+  expect tab.count(css("{picture} .layer > :not(.shade, {known})")) == 0
 
   found
 }
@@ -73,3 +85,15 @@ pub fn raise_seedlings(tab: BrowserTab, mother: Str, father: Str) {
 }
 
 pub fn go_to_show(tab: BrowserTab) { tab.click(css("#go-to-show")) }
+
+pub fn open_sandbox() -> BrowserTab {
+  tab = open_tab("/")
+  tab.click("Signals")
+  tab
+}
+
+pub fn slide(tab: BrowserTab, flower: Flower) {
+  for signal in Signal.all {
+    tab.type("Reach of {signal.letter}", "{flower.reach(signal)}")
+  }
+}
