@@ -1,5 +1,8 @@
 import test_tabs { css, open_tab, wait }
-import ./helpers { drawn_organs, start_cross }
+import ./flower { Flower }
+import ./genome { Genome }
+import ./helpers { drawn_organs, likeness_of, load_game, seen_in, start_cross, true_breeding }
+import ./plant { Plant }
 
 with test_tabs
 
@@ -30,6 +33,38 @@ test "the forecast gives the odds of the chosen cross" {
   tab.click("Mabel as mother")
   tab.click("Ivy as father")
   expect tab.is_visible("Chance that a seed suits the judges: 12.5%")
+}
+
+// Every seed is plum and pointed, as neither parent is, and most differ from their form's example.
+test "each picture in the forecast is the fullest seed of its form that this cross can give" {
+  mother = Genome {
+    a: (4, 7),
+    b: (4, 6),
+    c: (4, 0),
+    pigment: (:red, :red),
+    cut: (:toothed, :toothed),
+  }
+
+  father = Genome { a: (6, 6), b: (6, 6), c: (3, 0), pigment: (:blue, :blue) }
+  tab = open_tab("/")
+  load_game(tab, [Plant { id: 0, genome: mother }, Plant { id: 1, genome: father }])
+  tab.click("Mabel as mother")
+  tab.click("Albert as father")
+
+  // A shows 4 or 6, and B 4 or 6. C shows 4 in half of the seeds, and else 3 or 0.
+  fullest = [
+    ("25% semi-double", Flower { a: 6, b: 4, c: 4 }),
+    ("25% hose-in-hose", Flower { a: 6, b: 6, c: 4 }),
+    ("13% double", Flower { a: 6, b: 4, c: 3 }),
+    ("6% green rose", Flower { a: 4, b: 4, c: 0 }),
+    ("13% peony", Flower { a: 6, b: 6, c: 3 }),
+    ("19% green eye", Flower { a: 6, b: 6, c: 0 }),
+  ]
+  expect tab.texts(css(".prospects h3")) == fullest.map(it => Text(it.0))
+  for at, (_, flower) in fullest {
+    seed = Genome { ..true_breeding(flower), pigment: (:red, :blue), cut: (:toothed, :smooth) }
+    expect seen_in(tab, ".prospects li:nth-child({at + 1})") == likeness_of(seed)
+  }
 }
 
 test "buds open ring by ring, and the diagram keeps pace with the picture" {

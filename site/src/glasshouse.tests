@@ -1,5 +1,6 @@
 import test_tabs { css, open_tab }
-import ./helpers { drawn_organs }
+import ./helpers { drawn_organs, likeness_of, raise_seedlings, saved_journal, seen_in }
+import ./stock
 
 with test_tabs
 
@@ -35,13 +36,33 @@ test "the close-up, its diagram and the pot all show the same plant" {
   expect tab.count(css(".carried")) == 7 and tab.count(css(".carried.signal-a")) == 7
 }
 
+test "each card and close-up draws the plant that it names, as plants move about" {
+  tab = open_tab("/")
+  raise_seedlings(tab, "Albert", "Ivy")
+  for move in ["Keep Cora", "Set Mabel aside", "Keep Thimble"] { tab.click(move) }
+  garden = saved_journal(tab).garden
+  for (place, plants) in [("bench", garden.bench), ("tray", garden.tray)] {
+    for at, plant in plants {
+      (card, likeness) = (".{place} > li:nth-child({at + 1})", likeness_of(plant.genome))
+      expect tab.texts(css("{card} h3")) == [plant.name()]
+      expect seen_in(tab, card) == likeness
+
+      tab.click("Look at {plant.name()}")
+      expect tab.texts(css(".close-up h2")) == ["‘{plant.name()}’"]
+      expect seen_in(tab, ".close-up") == likeness
+      expect tab.texts(css(".listed")) == likeness.organs
+    }
+  }
+}
+
 test "on a phone everything fits, and a flower's close-up opens in a sheet" {
   set_time_limit(2m)
   tab = open_tab("/")
   tab.resize(360, 740)
-  helpers.raise_seedlings(tab, "Mabel", "Albert")
+  raise_seedlings(tab, "Mabel", "Albert")
   tab.click("Look at Ivy")
   expect tab.is_visible(css("dialog .variety", text: "Primrose green ruff · 13 petals · fertile"))
+  expect seen_in(tab, "dialog") == likeness_of(stock.heirlooms[2])
   tab.click("Close")
   for room in ["Signals", "Album", "Glasshouse"] {
     tab.click(room)

@@ -4,7 +4,8 @@ import ./bloom { outline }
 import ./cross { Cross }
 import ./flower { Flower, rings }
 import ./genome { Genome }
-import ./looks { Edge }
+import ./journal { Journal }
+import ./looks { Edge, Hue }
 import ./plant { Plant }
 import ./shows { Show, Year }
 import ./signals { Organ, Signal }
@@ -48,6 +49,30 @@ pub fn drawn_organs(tab: BrowserTab, picture: Str) -> List<Text> {
   expect tab.count(css("{picture} .layer > :not(.shade, {known})")) == 0
 
   found
+}
+
+// What can be told from a picture of a flower.
+pub data Likeness { organs: List<Text>, hues: List<Hue>, edges: List<Edge> }
+
+pub fn seen_in(tab: BrowserTab, picture: Str) -> Likeness {
+  Likeness {
+    organs: drawn_organs(tab, picture),
+    hues: Hue.all.filter(hue => tab.count(css("{picture} .bloom.tint-{hue.name}")) > 0),
+    edges: Edge.all.filter(edge => tab.count(css("{picture} .bloom {shapes_of(:petal, [edge])}")) > 0),
+  }
+}
+
+pub fn likeness_of(genome: Genome) -> Likeness {
+  Likeness {
+    organs: genome.flower().diagram().map(whorl => "{whorl.count} {whorl.organ.noun}"),
+    hues: [genome.hue()],
+    edges: [genome.edge()],
+  }
+}
+
+pub fn saved_journal(tab: BrowserTab) -> Journal {
+  text = tab.stored(:local, "journal") else panic("the game is saved")
+  json.try_decode<Journal>(text) else panic("the save can be read")
 }
 
 pub fn heirloom(id: Int) -> Plant { Plant { id, genome: stock.heirlooms[id] } }

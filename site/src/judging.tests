@@ -1,5 +1,7 @@
 import test_tabs { BrowserTab, css, open_tab }
-import ./helpers { go_to_show, heirloom, load_game, raise_seedlings }
+import ./genome { Genome }
+import ./helpers { go_to_show, heirloom, likeness_of, load_game, raise_seedlings, seen_in }
+import ./plant { Plant }
 
 with test_tabs
 
@@ -73,4 +75,51 @@ test "the gardener is warned before the line dies out, and can think again" {
   expect tab.is_visible("That was the last show for Mabel, Albert, Ivy.")
   tab.click("On to year 4")
   expect tab.texts(css(".age")) == ["2 shows"]
+}
+
+// No two of these share a form, a color or an edge.
+const single = Plant { id: 0, genome: Genome { a: (5, 5), b: (4, 4), c: (5, 5) } }
+
+const crimson_double = Plant {
+  id: 1,
+  genome: Genome {
+    a: (5, 5),
+    b: (5, 5),
+    c: (3, 3),
+    pigment: (:red, :red),
+    cut: (:toothed, :smooth),
+  },
+}
+
+const gold_eye = Plant {
+  id: 2,
+  genome: Genome {
+    a: (7, 7),
+    b: (5, 5),
+    c: (0, 0),
+    pigment: (:yellow, :yellow),
+    cut: (:toothed, :toothed),
+  },
+}
+
+test "the verdict and the parade draw the plant that they name, wherever it stood" {
+  // The double wins in year 3. Nothing wins in year 6, so the fullest bloom is shown.
+  (year, best, caption, rosettes) = each(
+    (3, crimson_double, "‘Albert’ · Crimson double", 1),
+    (6, gold_eye, "‘Ivy’ · Gold green eye", 0),
+  )
+  bench = each([single, crimson_double, gold_eye], [crimson_double, gold_eye, single])
+  tab = open_tab("/")
+  load_game(tab, bench.map(plant => Plant { ..plant, shows_left: 1 }), year: year)
+  raise_seedlings(tab, "Mabel", "Mabel")
+  go_to_show(tab)
+  tab.click("Show them anyway")
+  expect tab.texts(css(".verdict figcaption")) == [caption]
+  expect seen_in(tab, ".verdict") == likeness_of(best.genome)
+  expect tab.count(css(".verdict .rosette")) == rosettes
+
+  tab.click("See how you did")
+  expect tab.texts(css(".parade li")) == ["{best.name()} Year {year} · {best.petals()} petals"]
+  expect seen_in(tab, ".parade") == likeness_of(best.genome)
+  expect tab.count(css(".parade .won")) == rosettes
 }
