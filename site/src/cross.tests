@@ -23,3 +23,29 @@ test "a carrier's seeds follow Mendel's ratios, gene by gene" {
   expect 3050 < seeds.count(seed => seed.hue() == :blush) < 3350
   expect 70 < seeds.count(seed => seed.flower().petals() == 100) < 130
 }
+
+test "each of the ten copies is dealt evenly, and apart from every other" {
+  mother = Genome {
+    a: (4, 5),
+    b: (4, 5),
+    c: (5, 0),
+    pigment: (:red, :white),
+    cut: (:smooth, :toothed),
+  }
+
+  father = Genome {
+    a: (6, 7),
+    b: (6, 7),
+    c: (4, 1),
+    pigment: (:blue, :yellow),
+    cut: (:smooth, :toothed),
+  }
+
+  cross = Cross.between(mother, father) else panic("both are fertile")
+  var rng = random.new(1), tally = Map<Genome, Int>()
+  for _ in 0..102_400 { tally.get_or_insert(cross.seed(edit rng), 0) += 1 }
+
+  // Each genome is expected 100 times, give or take 10.
+  expect tally.size == 1024
+  expect tally.all((_, count) => 55 < count < 145)
+}

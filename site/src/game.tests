@@ -1,5 +1,6 @@
-import test_tabs { css, open_tab, wait }
-import ./helpers { raise_seedlings, start_cross }
+import test_tabs { BrowserTab, css, open_tab, wait }
+import ./genome { Genome }
+import ./helpers { raise_seedlings, saved_journal, start_cross }
 
 with test_tabs
 
@@ -12,6 +13,28 @@ test "a reload keeps the same seedlings, bench and looks" {
   tab.reload()
   expect tab.texts(css(".bench li, .tray li")) == cards
   expect tab.is_visible("2 looks left")
+}
+
+fn seeds_sown(tab: BrowserTab) -> List<Genome> {
+  raise_seedlings(tab, "Mabel", "Albert")
+  saved_journal(tab).garden.tray[..8].map(plant => plant.genome)
+}
+
+test "the same cross gives new seeds in each year, in each game, and after a reload" {
+  set_time_limit(2m)
+  tab = open_tab("/")
+  var pods = List<List<Genome>>()
+  for game in 0..6 {
+    pods.push(seeds_sown(tab))
+    helpers.go_to_show(tab)
+    tab.click("On to year 2")
+    pods.push(seeds_sown(tab))
+    tab.click("Start over")
+    tab.click("Clear the bench")
+    if game >= 3 { tab.reload() }
+  }
+
+  expect Set.of(pods).size == 12
 }
 
 test "starting over asks first, even while the buds are opening" {

@@ -14,6 +14,17 @@ test "a cross gives eight secretive seedlings and a labeled gift, once a year" {
   expect not garden.sow(0, 1, 8)
 }
 
+test "each luck deals its own pod, and each seed in it is dealt afresh" {
+  pods = List.filled_by(200, luck => {
+    var garden = Garden()
+    expect garden.sow(1, 2, luck)
+    garden.tray[..8].map(plant => plant.genome)
+  })
+
+  expect Set.of(pods).size == 200
+  expect pods.all(pod => Set.of(pod).size >= 5)
+}
+
 test "a full bench takes a plant only after another is set aside" {
   var garden = sown()
   expect garden.keep(3) and garden.keep(4) and not garden.keep(5)

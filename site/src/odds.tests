@@ -1,3 +1,4 @@
+import ./shows { Year, wish_of }
 import ./stock { heirlooms }
 
 fn first_cross() -> Cross {
@@ -26,4 +27,68 @@ test "some secrets follow from the parents alone" {
   expect hunches(seedling, :b, first_cross()) == []
   expect hunches(seedling, :c, first_cross()) == [Hunch { signal: :c, reach: 0, percent: 100 }]
   expect hunches(Plant { ..seedling, is_known: true }, :a, first_cross()) == []
+}
+
+// Deals by ten coin tosses, which are the bits of `tosses`.
+fn dealt(mother: Genome, father: Genome, tosses: Int) -> Plant {
+  Plant {
+    id: 0,
+    genome: Genome {
+      a: (pick(mother.a, tosses, 0), pick(father.a, tosses, 1)),
+      b: (pick(mother.b, tosses, 2), pick(father.b, tosses, 3)),
+      c: (pick(mother.c, tosses, 4), pick(father.c, tosses, 5)),
+      pigment: (pick(mother.pigment, tosses, 6), pick(father.pigment, tosses, 7)),
+      cut: (pick(mother.cut, tosses, 8), pick(father.cut, tosses, 9)),
+    },
+    is_known: false,
+  }
+}
+
+fn pick<T: Copy>(copies: (T, T), tosses: Int, bit: Int) -> T {
+  if (tosses >> bit) % 2 == 0 { copies.0 } else { copies.1 }
+}
+
+fn is_rounded(percent: Int, part: Int, whole: Int) -> Bool {
+  (F64(percent) - 100.0 * F64(part) / F64(whole)).abs() <= 0.5
+}
+
+test "the forecast agrees with counting every way that the coins can fall" (
+  pairing: Cross,
+  year: Year,
+) {
+  set_time_limit(2m)
+  seeds = List.filled_by(1024, tosses => dealt(pairing.mother, pairing.father, tosses))
+  found = forecast(pairing, wish_of(year))
+  expect found.rosette_percent
+    == F64(seeds.count(it => wish_of(year).is_met_by(it))) * 100.0 / 1024.0
+  expect Hue.all.all(hue => found.hues.has(hue) == seeds.any(it => it.genome.hue() == hue))
+  expect found.prospects.size == Set.of(seeds.filter_map(it => it.form())).size
+  for prospect in found.prospects {
+    alike = seeds.filter(it => it.form() == prospect.form)
+    petals = alike.map(it => it.petals())
+    expect is_rounded(prospect.percent, alike.size, 1024)
+    expect alike.any(it => it.genome == prospect.fullest.genome)
+    expect petals.min() == prospect.fewest_petals and petals.max() == prospect.fullest.petals()
+  }
+}
+
+test "a hunch is the share of look-alike siblings that hide that copy" (pairing: Cross) {
+  // The first six tosses deal the signals.
+  seeds = List.filled_by(64, tosses => dealt(pairing.mother, pairing.father, tosses))
+  for seed in seeds {
+    alike = seeds.filter(it => it.flower() == seed.flower())
+    for signal in Signal.all {
+      hidden =
+        alike.map(it => it.genome.carried(signal)).filter(it => it != seed.genome.shown(signal))
+      found = hunches(seed, signal, pairing)
+      expect found.size == Set.of(hidden).size
+      for hunch in found {
+        expect hunch.signal == signal and hidden.has(hunch.reach)
+        expect is_rounded(hunch.percent, hidden.count(it => it == hunch.reach), alike.size)
+      }
+    }
+
+    expect is_in_doubt(seed, pairing)
+      == alike.any(it => it.genome.promise() != seed.genome.promise())
+  }
 }
