@@ -8,9 +8,13 @@ import ./bloom { Paints }
 import ./ending { Ending }
 import ./game
 import ./glasshouse { Glasshouse }
+import ./journal { Journal }
 import ./judging { Verdict }
 import ./sandbox { Sandbox }
 import ./shows { last_year }
+
+// A sowing's luck is drawn for it, by the same press.
+claim before Journal.sow(_, _, _, luck) { Random.below returned luck }
 
 table Room   | label: Str {
   glasshouse | "Glasshouse"

@@ -58,7 +58,9 @@ pub fn seen_in(tab: BrowserTab, picture: Str) -> Likeness {
   Likeness {
     organs: drawn_organs(tab, picture),
     hues: Hue.all.filter(hue => tab.count(css("{picture} .bloom.tint-{hue.name}")) > 0),
-    edges: Edge.all.filter(edge => tab.count(css("{picture} .bloom {shapes_of(:petal, [edge])}")) > 0),
+    edges: Edge.all.filter(
+      edge => tab.count(css("{picture} .bloom {shapes_of(:petal, [edge])}")) > 0
+    ),
   }
 }
 

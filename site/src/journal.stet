@@ -15,10 +15,21 @@ pub Journal is Json
 
 // Returns the forms that are new to the album, or none if the cross can't be made.
 pub fn Journal.sow(edit self, mother_id: Int, father_id: Int, luck: Int) -> List<Form>? {
+  claim if result is none { identical(self, old self) }
+  claim @record == old @record
+  claim loses_nothing(old @album, @album)
+
   if not @garden.sow(mother_id, father_id, luck) { return none }
   missing = Form.all.filter(form => not @album.has(form))
   for plant in copy @garden.tray { @press(plant) }
   missing.filter(form => @album.has(form))
+}
+
+// A pressed plant is only ever replaced by a fuller one.
+spec fn loses_nothing(earlier: Map<Form, Plant>, later: Map<Form, Plant>) -> Bool {
+  every form, plant in earlier {
+    later.get(form) is some(pressed) and (pressed == plant or pressed.petals() > plant.petals())
+  }
 }
 
 fn Journal.press(edit self, plant: Plant) {
@@ -30,6 +41,7 @@ fn Journal.press(edit self, plant: Plant) {
 
 pub fn Journal.start_over(edit self) {
   claim @record == max(old @record, old @garden.score())
+  claim identical(@album, old @album)
 
   @record = max(@record, @garden.score())
   @garden = Garden()
