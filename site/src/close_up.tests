@@ -58,9 +58,12 @@ test "the lens turns the chances into answers, and marks each hidden copy's ring
   expect tab.texts(css(".tray .secret")) == ["A7?", "B6?", "C2?"]
   expect tab.texts(css(".genes em"))
     == [", may hide 7 (67%)", ", may hide 6 (67%)", ", may hide 2 (67%)"]
+  chip = css(".tray .secret.signal-c")
+  expect tab.attribute(chip, "data-tip") == "May carry a copy of C with a reach of 2"
 
   tab.click("Use the lens on Alder")
   expect tab.texts(css(".tray .secret")) == ["A7", "B6", "C2"]
+  expect tab.attribute(chip, "data-tip") == "Carries a copy of C with a reach of 2"
   expect marked_rings(tab) == [[1, 2, 3, 4, 5, 6, 7], [1, 2, 3, 4, 5, 6], [6, 7]]
 }
 

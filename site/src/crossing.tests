@@ -61,6 +61,8 @@ test "each picture in the forecast is the fullest seed of its form that this cro
     ("19% green eye", Flower { a: 6, b: 6, c: 0 }),
   ]
   expect tab.texts(css(".prospects h3")) == fullest.map(it => Text(it.0))
+  expect tab.texts(css(".prospects .fertility"))
+    == ["fertile", "fertile", "fertile", "sterile", "fertile", "sterile"]
   for at, (_, flower) in fullest {
     seed = Genome { ..true_breeding(flower), pigment: (:red, :blue), cut: (:toothed, :smooth) }
     expect seen_in(tab, ".prospects li:nth-child({at + 1})") == likeness_of(seed)
@@ -76,6 +78,10 @@ test "buds open ring by ring, and the diagram keeps pace with the picture" {
     expect tab.count(css(".listed")) == open
     expect drawn_organs(tab, ".close-up") == tab.texts(css(".listed"))
     expect tab.count(css(".tray .fertility")) == (if open == 7 { 9 } else { 0 })
+    for giveaway in [".tray .contender", ".tray .secret", ".close-up .genes"] {
+      expect (tab.count(css(giveaway)) > 0) == (open == 7)
+    }
+
     if open == 2 {
       expect tab.texts(css(".tray .facts")).all(text => text == "5 petals")
     }
@@ -100,6 +106,14 @@ test "a plant is offered only as the parent that it has the organs for" {
   tab.store(:local, "journal", `{"garden":{"bench":[` + no_pollen + "," + no_center + "]}}")
   tab.reload()
   expect tab.texts(css(".bench .fertility")) == ["mother only", "father only"]
+  for (name, variety) in [
+    ("Mabel", "Ivory button · 44 petals · mother only"),
+    ("Albert", "Ivory powder puff · 10 petals · father only"),
+  ] {
+    tab.click("Look at {name}")
+    expect tab.texts(css(".variety")) == [variety]
+  }
+
   expect tab.is_disabled("Mabel as father") and tab.is_disabled("Albert as mother")
 
   // Each parent's plain copy covers for the other's bold one.

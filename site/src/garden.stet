@@ -240,6 +240,7 @@ pub fn Garden.would_die_out(self) -> Bool { @year() < last_year and not can_bree
 pub fn Garden.hold_show(edit self) {
   claim if old @season() != :choosing { identical(self, old self) }
   claim if old @season() == :choosing { @shows == old @shows + [old @entry()] }
+  claim if old @season() == :choosing { @score() == old @score() + old @entry().points() }
   claim if old @season() == :choosing {
     @bench == old @survivors() and @cross is none and @looks_left == looks_a_year
   }

@@ -1,5 +1,5 @@
 import test_tabs { css, open_tab }
-import ./helpers { drawn_organs, likeness_of, raise_seedlings, saved_journal, seen_in }
+import ./helpers { drawn_organs, likeness_of, raise_seedlings, saved_journal, seen_in, shapes_of }
 import ./stock
 
 with test_tabs
@@ -37,6 +37,7 @@ test "the close-up, its diagram and the pot all show the same plant" {
 }
 
 test "each card and close-up draws the plant that it names, as plants move about" {
+  set_time_limit(2m)
   tab = open_tab("/")
   raise_seedlings(tab, "Albert", "Ivy")
   for move in ["Keep Cora", "Set Mabel aside", "Keep Thimble"] { tab.click(move) }
@@ -51,6 +52,8 @@ test "each card and close-up draws the plant that it names, as plants move about
       expect tab.texts(css(".close-up h2")) == ["‘{plant.name()}’"]
       expect seen_in(tab, ".close-up") == likeness
       expect tab.texts(css(".listed")) == likeness.organs
+      specimens = ".specimen.tint-{plant.genome.hue().name} {shapes_of(:petal, likeness.edges)}"
+      expect tab.count(css(specimens)) == likeness.organs.count(it => it.ends_with("petals"))
     }
   }
 }

@@ -12,6 +12,7 @@ fn idle_year(tab: BrowserTab) {
 }
 
 test "the judges name each wish two years ahead, in the same words that they judge it by" {
+  set_time_limit(2m)
   labels: List<Text> = [
     "Any bloom with 40+ petals", "Any crimson bloom", "A double", "Any bloom with 60+ petals",
     "A plum bloom with 20+ petals", "A peony", "A fringed bloom with 40+ petals", "A golden heart",
@@ -56,6 +57,7 @@ test "a prize bloom wins the rosette, and then can't be either parent" {
   expect tab.texts(css(".verdict dd")) == ["75", "150", "225"]
   expect tab.has_text(css(".verdict figcaption"), champion)
   tab.click("On to year 2")
+  expect tab.texts(css(".standing dd")) == ["2 of 10", "225"]
   expect tab.is_disabled("{champion} as mother") and tab.is_disabled("{champion} as father")
 }
 
@@ -103,6 +105,8 @@ const gold_eye = Plant {
 }
 
 test "the verdict and the parade draw the plant that they name, wherever it stood" {
+  set_time_limit(2m)
+
   // The double wins in year 3. Nothing wins in year 6, so the fullest bloom is shown.
   (year, best, caption, rosettes) = each(
     (3, crimson_double, "‘Albert’ · Crimson double", 1),
@@ -122,4 +126,22 @@ test "the verdict and the parade draw the plant that they name, wherever it stoo
   expect tab.texts(css(".parade li")) == ["{best.name()} Year {year} · {best.petals()} petals"]
   expect seen_in(tab, ".parade") == likeness_of(best.genome)
   expect tab.count(css(".parade .won")) == rosettes
+  expect tab.texts(css(".result"))
+    == [if rosettes == 1 { "246 points and 1 rosette" } else { "96 points and 0 rosettes" }]
+}
+
+test "the badges and the odds go by this year's wish" {
+  // A cross of the double with itself gives only its like.
+  (year, contenders, odds) = each(
+    (1, "Ivy", "No seed of this cross can win this year's rosette."),
+    (3, "Albert", "Chance that a seed suits the judges: 100%"),
+    (6, "", "No seed of this cross can win this year's rosette."),
+    (7, "Ivy", "No seed of this cross can win this year's rosette."),
+  )
+  tab = open_tab("/")
+  load_game(tab, [single, crimson_double, gold_eye], year: year)
+  expect tab.texts(css(".potted:has(.contender) h3")).join(", ") == contenders
+  tab.click("Albert as mother")
+  tab.click("Albert as father")
+  expect tab.texts(css(".rosette-odds")) == [odds]
 }

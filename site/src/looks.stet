@@ -44,6 +44,7 @@ pub fn Hue.recipe(self) -> Text {
 }
 
 expect Hue.all.all(hue => hue.recipe().contains(" + "))
+expect Hue.all.all(hue => hue.label.lower_ascii() == hue.name)
 
 pub type Cut = smooth | toothed
 pub type Edge = round | pointed | fringed
