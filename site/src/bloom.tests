@@ -1,27 +1,6 @@
 import test_tabs { css }
 import ./helpers { open_sandbox, shapes_of, slide, uniform_flowers }
-
-fn numbers_in(text: Str) -> List<F64> {
-  var spaced = ""
-  for c in text.bytes {
-    if c == '-' {
-      spaced.add(" -")
-    } else if c.is_digit() or c == '.' {
-      spaced.push(c)
-    } else {
-      spaced.add(" ")
-    }
-  }
-
-  spaced.split(' ')
-    .filter(it => not it.is_empty())
-    .map(it => it.to_float() else panic("it's a number"))
-}
-
-// The corners and control points of an outline, leaving out its veins.
-fn points_of(path: Str) -> List<(F64, F64)> {
-  numbers_in(path.cut('Z').0).chunks(2).map(pair => (pair[0], pair[1]))
-}
+import ./sight { numbers_in, organs_in_sight, points_of }
 
 // Tells an outline by its build, as a player would.
 fn looks_like(path: Str) -> Text {
@@ -101,4 +80,11 @@ test "the picture and the diagram's specimens have the chosen edge" with test_ta
       expect tab.count(css(".diagram li:nth-child({at + 1}) {shapes_of(organ, [edge])}")) == 1
     }
   }
+}
+
+test "a second ring of sepals can be counted under the petals" {
+  expect organs_in_sight(Flower { a: 5, b: 2, c: 3 }, :round, 0) == [
+    "5 sepals", "5 sepals", "8 petals", "13 petals", "10 seed cases", "8 seed cases",
+    "5 seed cases",
+  ]
 }
