@@ -1,5 +1,7 @@
 import test_tabs { css }
-import ./helpers { open_sandbox, shapes_of, slide, uniform_flowers }
+import ./helpers {
+  all_flowers, likeness_of, open_sandbox, shapes_of, slide, true_breeding, uniform_flowers,
+}
 import ./sight { numbers_in, organs_in_sight, points_of }
 
 // Tells an outline by its build, as a player would.
@@ -87,4 +89,21 @@ test "a second ring of sepals can be counted under the petals" {
     "5 sepals", "5 sepals", "8 petals", "13 petals", "10 seed cases", "8 seed cases",
     "5 seed cases",
   ]
+}
+
+fn listed_organs(flower: Flower) -> List<Text> { likeness_of(true_breeding(flower)).organs }
+
+test "every organ in every flower's diagram is in sight in its picture" {
+  set_time_limit(2m)
+  edge = each(Edge.all)
+
+  // Flowers with the same organs are drawn alike, so one of each will do.
+  for listed, flower in Map.of(all_flowers(), flower => (listed_organs(flower), flower)) {
+    expect organs_in_sight(flower, edge, 0) == listed
+  }
+}
+
+test "no plant's quirk buries one of its organs" (flower: Flower, edge: Edge, id: u16) {
+  set_time_limit(2m)
+  expect organs_in_sight(flower, edge, id) == listed_organs(flower)
 }
