@@ -74,7 +74,7 @@ fn spiral_depth(ring: Ring) -> F64 {
 
 fn length_of(organ: Organ, ring: Ring) -> F64 {
   lengths = match organ {
-    :sepal => [97.0, 80.0, 68.0, 57.0, 45.0, 30.0, 18.0]
+    :sepal => [97.0, 89.0, 68.0, 57.0, 45.0, 30.0, 18.0]
     :petal => [97.0, 88.0, 77.0, 68.0, 56.0, 43.0, 31.0]
     :stamen => [70.0, 59.0, 48.0, 40.0, 32.0, 24.0, 13.0]
     :carpel => [74.0, 58.0, 44.0, 33.0, 25.0, 17.0, 10.5]
@@ -85,7 +85,7 @@ fn length_of(organ: Organ, ring: Ring) -> F64 {
 
 fn width_of(whorl: Whorl, length: F64) -> F64 {
   match whorl.organ {
-    :sepal => length * (if whorl.ring == 1 { 0.9 } else { 1.15 })
+    :sepal => length * (if whorl.ring <= 2 { 0.9 } else { 1.15 })
     :petal => length * [0.86, 0.9, 0.74, 0.66, 0.64, 0.68, 0.85][whorl.ring - 1]
     :stamen => 34.0
     :carpel => length * 8.0 / F64(whorl.count)
