@@ -67,6 +67,24 @@ test "two tabs play one game, and a stale answer in one doesn't hold another yea
   expect other.texts(css(".tray li")) == one.texts(css(".tray li"))
 }
 
+test "an old offer to start over can't clear what has since been bred in another tab" {
+  one = open_tab("/")
+  other = open_tab("/")
+  other.click("Start over")
+  expect other.is_visible("Clear the bench")
+
+  raise_seedlings(one, "Mabel", "Albert")
+  helpers.go_to_show(one)
+  wait(1s)
+  expect not other.is_visible("Clear the bench")
+  expect other.texts(css(".standing dd")) == ["2 of 10", "31"]
+
+  // It can still be asked for afresh.
+  other.click("Start over")
+  other.click("Clear the bench")
+  expect one.texts(css(".standing dd")) == ["1 of 10", "0"]
+}
+
 test "a saved game whose cross has a sterile parent is refused" {
   tab = open_tab("/")
   raise_seedlings(tab, "Mabel", "Albert")
