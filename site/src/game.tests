@@ -1,6 +1,9 @@
 import test_tabs { BrowserTab, css, open_tab, wait }
+import ./cross { Cross }
 import ./genome { Genome }
-import ./helpers { raise_seedlings, saved_journal, start_cross }
+import ./helpers {
+  SavedGarden, heirloom, load_save, raise_seedlings, saved_journal, start_cross, store_save,
+}
 
 with test_tabs
 
@@ -83,6 +86,38 @@ test "an old offer to start over can't clear what has since been bred in another
   other.click("Start over")
   other.click("Clear the bench")
   expect one.texts(css(".standing dd")) == ["1 of 10", "0"]
+}
+
+// Reads the labels of the buttons that can be pressed from the screen, so a new one is tried too.
+fn buttons_of(tab: BrowserTab) -> List<Text> {
+  controls = tab.screen().split('[').list()[1..].map(it => Text(it.cut(']').0))
+  controls.filter(it => not it.ends_with(", disabled")).map(it => Text(it.cut(',').0.cut(':').0))
+}
+
+test "whatever a press opens is withdrawn when another tab changes the garden" {
+  set_time_limit(3m)
+  last = Plant { ..heirloom(0), shows_left: 1 }
+  start = each(
+    SavedGarden { bench: [last] },
+    SavedGarden { bench: [heirloom(0)], cross: Cross.between(last.genome, last.genome) },
+    SavedGarden { bench: [last], cross: Cross.between(last.genome, last.genome) },
+  )
+  tab = open_tab("/")
+  tab.resize(each(1280, 390), 800)
+  load_save(tab, start)
+  var dialogs = 0
+  for button in buttons_of(tab) {
+    load_save(tab, start)
+    tab.click(button)
+    dialogs += tab.count(css("dialog"))
+
+    store_save(tab, SavedGarden { bench: [heirloom(1)] })
+    wait(1s)
+    expect tab.texts(css("dialog")) == []
+    expect saved_journal(tab).garden.bench == [heirloom(1)]
+  }
+
+  expect dialogs > 0
 }
 
 test "a saved game whose cross has a sterile parent is refused" {

@@ -95,8 +95,13 @@ pub data SavedGarden {
 
 pub SavedGarden is Json
 
-pub fn load_save(tab: BrowserTab, garden: SavedGarden) {
+// The page hears this as another tab's move.
+pub fn store_save(tab: BrowserTab, garden: SavedGarden) {
   tab.store(:local, "journal", `{"garden":` + json.encode(garden) + "}")
+}
+
+pub fn load_save(tab: BrowserTab, garden: SavedGarden) {
+  store_save(tab, garden)
   tab.reload()
 }
 
