@@ -165,6 +165,8 @@ fn confirm_restart() -> Bool {
 // Forgets whatever was half done, since the garden that it was meant for has changed.
 fn drop_plans() {
   (@mother_id, @father_id, @verdict) = (none, none, none)
-  go_to_show.stop()
+  close_sheet()
   skip_opening()
+  go_to_show.stop()
+  start_over.stop()
 }
