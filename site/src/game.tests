@@ -129,6 +129,28 @@ test "a saved game whose cross has a sterile parent is refused" {
   expect tab.is_visible("Choose a mother and a father")
 }
 
+test "a saved game that's refused doesn't take the album and the best score with it" {
+  tab = open_tab("/")
+  raise_seedlings(tab, "Mabel", "Albert")
+  helpers.go_to_show(tab)
+  tab.click("On to year 2")
+  tab.click("Start over")
+  tab.click("Clear the bench")
+  text = tab.stored(:local, "journal") else panic("the game is saved")
+  damaged = text.replace(`"looks_left":3`, `"looks_left":4`)
+  expect damaged != text
+  tab.store(:local, "journal", damaged)
+  tab.reload()
+  tab.click("Album")
+  expect tab.texts(css("main h2")) == ["3 of 12 forms raised"]
+
+  // The next save keeps them too, and leaves a copy of what couldn't be read.
+  tab.click("Glasshouse")
+  raise_seedlings(tab, "Mabel", "Mabel")
+  expect saved_journal(tab).record == 31 and saved_journal(tab).album.has(:semi_double)
+  expect tab.stored_keys(:local).any(key => tab.stored(:local, key) == damaged)
+}
+
 test "random play never breaks the page" {
   set_time_limit(5m)
   open_tab("/").run_random_steps(300)
