@@ -1,3 +1,4 @@
+import json
 import test_tabs { BrowserTab, css, open_tab, wait }
 import ./cross { Cross }
 import ./genome { Genome }
@@ -149,6 +150,73 @@ test "a saved game that's refused doesn't take the album and the best score with
   raise_seedlings(tab, "Mabel", "Mabel")
   expect saved_journal(tab).record == 31 and saved_journal(tab).album.has(:semi_double)
   expect tab.stored_keys(:local).any(key => tab.stored(:local, key) == damaged)
+}
+
+// In year 2, with 31 points, a best score of 900 and several forms in the album.
+fn played_journal() -> Journal {
+  var played = Journal { record: 900 }
+  expect played.sow(0, 1, 7) is not none
+  played.garden.hold_show()
+  expect played.album.has(:single) and played.album.size > 1
+  played
+}
+
+// A save in which just the value at `path` has been replaced by nonsense.
+data Damage { path: List<Text>, save: json.Tree }
+
+// Spoils this value, and then each value in it in turn, down to `depth`.
+fn damages(tree: json.Tree, depth: Int) -> List<Damage> {
+  var found: List<Damage> = [Damage { path: [], save: :text("?") }]
+  if depth == 0 { return found }
+  if tree is :list(items) {
+    for at, item in items {
+      for inner in damages(item, depth - 1) {
+        var spoiled = items
+        spoiled[at] = inner.save
+        found.push(Damage { path: ["{at}"] + inner.path, save: :list(spoiled) })
+      }
+    }
+  }
+
+  if tree.root().value() is :object(members) {
+    for member in members {
+      for inner in damages(member.value.tree(), depth - 1) {
+        var spoiled = tree
+        expect spoiled.put(member.name, inner.save)
+        found.push(Damage { path: [Text(member.name)] + inner.path, save: spoiled })
+      }
+    }
+  }
+
+  found
+}
+
+test "damage to a save costs only the game, best score or pressed plant that it's in" {
+  set_time_limit(3m)
+  whole = played_journal()
+  tab = open_tab("/")
+  for Damage { path, save } in damages(json.parse(json.encode(whole)).tree(), 4)[1..] {
+    tab.store(:local, "journal", save.json())
+    tab.reload()
+    expect tab.texts(css(".standing dd"))
+      == if path[0] == "garden" { ["1 of 10", "0"] } else { ["2 of 10", "31"] }
+
+    var kept = whole.album.values()
+    if path == ["album"] { kept.clear() }
+    if path[0] == "album" and path.size > 1 {
+      _ = kept.remove(path[1].to_int() else panic("the album is saved as a list"))
+    }
+
+    tab.click("Album")
+    expect tab.texts(css("main h2")) == ["{kept.size} of 12 forms raised"]
+    expect tab.texts(css(".album li:not(.missing) .caption")).sorted()
+      == kept.map(plant => "‘{plant.name()}’, {plant.petals()} petals").sorted()
+
+    // The best score is read back from the next game's first save.
+    for button in ["Start over", "Clear the bench", "Glasshouse"] { tab.click(button) }
+    start_cross(tab, "Mabel", "Albert")
+    expect saved_journal(tab).record == (if path[0] == "record" { 31 } else { 900 })
+  }
 }
 
 test "random play never breaks the page" {
