@@ -12,7 +12,8 @@ import ./signals { Reach, ring_count }
 
 const time_for_a_ring = 650ms
 
-live saved = storage.slot("journal", Journal {}, on.outside_change: drop_plans())
+live saved =
+  storage.slot("journal", Journal {}, from_text: journal.from_save, on.outside_change: drop_plans())
 
 var selected_id: Int? = none
 pub var is_sheet_open = false

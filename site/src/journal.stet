@@ -13,6 +13,30 @@ pub data Journal {
 
 pub Journal is Json
 
+// Reads a save. If some of it can't be read, the game, the best score and each pressed plant are
+// read one by one, so that only the damaged ones are lost.
+pub fn from_save(text: Str) -> Journal? {
+  if json.try_decode<Journal>(text) is some(whole) { return whole }
+  doc = json.parse(text) catch _ { return none }
+  var found = Journal {
+    garden: read_alone(`{"garden": ?}`, doc.at("garden")).garden,
+    record: read_alone(`{"record": ?}`, doc.at("record")).record,
+  }
+
+  if doc.at("album").value() is :list(entries) {
+    for entry in entries {
+      for form, plant in read_alone(`{"album": [?]}`, entry).album { found.album[form] = plant }
+    }
+  }
+
+  found
+}
+
+// Reads a save that has nothing but this one part, or else gives a blank journal.
+fn read_alone(frame: Str, part: json.Node) -> Journal {
+  json.try_decode<Journal>(frame.replace("?", part.json())) else Journal {}
+}
+
 // Returns the forms that are new to the album, or none if the cross can't be made.
 pub fn Journal.sow(edit self, mother_id: Int, father_id: Int, luck: Int) -> List<Form>? {
   claim if result is none { identical(self, old self) }
