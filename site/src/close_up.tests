@@ -1,8 +1,8 @@
-import test_tabs { BrowserTab, css, open_tab }
+import test_tabs { BrowserTab, css, in_row, open_tab }
 import ./cross { Cross }
 import ./flower { rings }
 import ./genome { Genome }
-import ./helpers { SavedGarden, load_save }
+import ./helpers { SavedGarden, load_save, raise_seedlings }
 
 with test_tabs
 
@@ -72,4 +72,14 @@ test "the lens can find that a seedling hides nothing" {
   tab.click("Use the lens on Alder")
   expect tab.texts(css(".tray .secrets")) == ["hides nothing"]
   expect tab.count(css(".carried")) == 0
+}
+
+test "the keyboard can find out what a flower's badge means" {
+  tab = open_tab("/")
+  raise_seedlings(tab, "Mabel", "Albert")
+  meaning = tab.attribute(in_row("Basil", css(".contender")), "data-tip") else panic("it has a tip")
+  tab.press_in("Look at Basil", "enter")
+  expect tab.has_text(css(".close-up"), meaning)
+  tab.press_in("Look at Alder", "enter")
+  expect not tab.has_text(css(".close-up"), meaning)
 }
