@@ -83,3 +83,37 @@ test "the keyboard can find out what a flower's badge means" {
   tab.press_in("Look at Alder", "enter")
   expect not tab.has_text(css(".close-up"), meaning)
 }
+
+// Whether the close-up says what a tooltip does. It has its own words for a gift and a hidden copy.
+fn close_up_tells(tab: BrowserTab, tip: Str) -> Bool {
+  if tip.strip_prefix("From ") is some(giver) { return tab.is_visible("A gift from {giver}") }
+  (chip, reaches) = tip.cut_text(" with a reach of ")
+  hidden = reaches else return tab.has_text(css(".close-up"), tip)
+  said = tab.texts(css(".genes .signal-{chip[chip.size - 1..].lower_ascii()} em"))[0]
+  if chip.starts_with("Carries") { return said == ", and hides a reach of {hidden}" }
+  hidden.split_text(" or ").all(reach => said.contains(" {reach} ("))
+}
+
+test "a tooltip is on a button, or else the keyboard has another way to what it says" {
+  set_time_limit(2m)
+  tab = open_tab("/")
+  raise_seedlings(tab, "Mabel", "Albert")
+  tab.click("Keep Basil")
+  var explained = 0
+  for place in ["bench", "tray"] {
+    for at, name in tab.texts(css(".{place} h3")) {
+      tab.press_in("Look at {name}", "enter")
+      for mark in [".tag", ".contender", ".signal-a", ".signal-b", ".signal-c"] {
+        target = css(".{place} > li:nth-child({at + 1}) {mark}")
+        if tab.count(target) == 0 { continue }
+        expect close_up_tells(tab, tab.attribute(target, "data-tip") else panic("it has a tip"))
+        explained += 1
+      }
+    }
+  }
+
+  // The count of looks has a tooltip about the lens, whose own button explains it too.
+  expect tab.attribute("Use the lens on Alder", "data-tip")
+    == "Spend a look to find out what it hides"
+  expect tab.count(css("[data-tip]:not(button, .looks)")) == explained
+}
