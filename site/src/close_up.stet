@@ -1,10 +1,12 @@
 // One plant at full size, with its diagram and what's known of its genes.
+import icons { Icon }
 import ./bloom { Portrait }
 import ./diagram { Diagram }
 import ./fertility { Fertility }
 import ./game
 import ./odds { Hunch }
 import ./plant { Origin, Plant }
+import ./plant_card { badge_meaning }
 import ./signals { Reach, Signal, ring_count }
 
 pub view CloseUp(plant: Plant, open_rings: Reach = ring_count) {
@@ -22,6 +24,9 @@ pub view CloseUp(plant: Plant, open_rings: Reach = ring_count) {
         }
       </p>
       <p class="hint">{describe(plant.origin)}</p>
+      if @is_open and game.wish.is_met_by(plant) {
+        <p class="prize"><Icon name={icons.award}/>{badge_meaning}</p>
+      }
     </header>
     <Diagram
       flower={plant.flower()}

@@ -2,7 +2,7 @@ import test_tabs { BrowserTab, css, in_row, open_tab }
 import ./cross { Cross }
 import ./flower { rings }
 import ./genome { Genome }
-import ./helpers { SavedGarden, load_save, raise_seedlings }
+import ./helpers { SavedGarden, load_save, raise_seedlings, start_cross }
 
 with test_tabs
 
@@ -82,6 +82,15 @@ test "the keyboard can find out what a flower's badge means" {
   expect tab.has_text(css(".close-up"), meaning)
   tab.press_in("Look at Alder", "enter")
   expect not tab.has_text(css(".close-up"), meaning)
+}
+
+test "the close-up says nothing of the rosette until the bud has opened" {
+  tab = open_tab("/")
+  start_cross(tab, "Mabel", "Albert")
+  tab.click("Look at Basil")
+  expect not tab.has_text(css(".close-up"), "rosette")
+  tab.click("Open them now")
+  expect tab.has_text(css(".close-up"), "Can win this year's rosette if it's on the bench")
 }
 
 // Whether the close-up says what a tooltip does. It has its own words for a gift and a hidden copy.

@@ -7,6 +7,8 @@ import ./odds { Hunch }
 import ./plant { Plant }
 import ./signals { Reach, Signal, ring_count }
 
+pub const badge_meaning = "Can win this year's rosette if it's on the bench"
+
 // Pressing a plant's flower puts it in the close-up.
 pub view Head(plant: Plant, open_rings: Reach = ring_count) {
   <button
@@ -17,7 +19,7 @@ pub view Head(plant: Plant, open_rings: Reach = ring_count) {
   >
     <Portrait plant={plant} open_rings={open_rings}/>
     if open_rings == ring_count and game.wish.is_met_by(plant) {
-      <span class="contender" data-tip="Wins this year's rosette if it's on the bench">
+      <span class="contender" data-tip={badge_meaning}>
         <Icon name={icons.award}/>
       </span>
     }
