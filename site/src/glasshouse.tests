@@ -1,4 +1,4 @@
-import test_tabs { css, open_tab }
+import test_tabs { css, open_tab, wait }
 import ./helpers { drawn_organs, likeness_of, raise_seedlings, saved_journal, seen_in, shapes_of }
 import ./stock
 
@@ -71,4 +71,14 @@ test "on a phone everything fits, and a flower's close-up opens in a sheet" {
     tab.click(room)
     expect not tab.overflows_horizontally(css("html"))
   }
+}
+
+test "on a short phone, the close-up opens with the whole flower in view" {
+  set_time_limit(2m)
+  tab = open_tab("/")
+  tab.set_reduced_motion(true)
+  tab.resize(375, 667)
+  tab.click("Look at Ivy")
+  wait(1s)
+  expect tab.bounding_box(css("dialog .bloom")).y >= tab.bounding_box(css("dialog")).y
 }
