@@ -1,5 +1,9 @@
 import test_tabs { css, open_tab, wait }
-import ./helpers { drawn_organs, likeness_of, raise_seedlings, saved_journal, seen_in, shapes_of }
+import ./cross { Cross }
+import ./helpers {
+  SavedGarden, drawn_organs, heirloom, likeness_of, load_save, raise_seedlings, saved_journal,
+  seen_in, shapes_of,
+}
 import ./stock
 
 with test_tabs
@@ -81,4 +85,25 @@ test "on a short phone, the close-up opens with the whole flower in view" {
   tab.click("Look at Ivy")
   wait(1s)
   expect tab.bounding_box(css("dialog .bloom")).y >= tab.bounding_box(css("dialog")).y
+}
+
+test "on any phone, upright or on its side, each dialog opens at its top with a button in view" {
+  set_time_limit(3m)
+  (width, height) = each((320, 568), (375, 667), (390, 844), (568, 320), (740, 360))
+  opener = each("Look at Ivy", "Start over", "Go to the show for 31 points")
+  tab = open_tab("/")
+  tab.set_reduced_motion(true)
+  tab.resize(width, height)
+  parent = stock.heirlooms[0]
+  load_save(tab, SavedGarden {
+    bench: [0, 1, 2].map(heirloom),
+    cross: Cross.between(parent, parent),
+  })
+
+  tab.click(opener)
+  wait(1s)
+  frame = tab.bounding_box(css("dialog"))
+  expect tab.bounding_boxes(css("dialog :is(h2, .bloom)")).all(box => box.y >= frame.y)
+  focused = tab.bounding_box(css("dialog button:focus"))
+  expect frame.y <= focused.y and focused.y + focused.height <= frame.y + frame.height
 }
