@@ -1,4 +1,5 @@
 // The screen that the game is played on.
+import icons { Icon }
 import widgets/dialog
 import ./bench { Bench }
 import ./close_up { CloseUp }
@@ -21,8 +22,11 @@ pub view Glasshouse() {
     </aside>
     if game.is_sheet_open and game.selected is some(plant) {
       <dialog.Sheet side={:bottom} aria-label="Close-up" on.close={game.close_sheet()}>
+        // This comes first, since the sheet opens scrolled to whatever has the focus.
+        <button class="done icon" aria-label="Close" on.click={game.close_sheet()}>
+          <Icon name={icons.x}/>
+        </button>
         <CloseUp plant={plant} open_rings={game.open_rings_of(plant)}/>
-        <button class="done" on.click={game.close_sheet()}>"Close"</button>
       </dialog.Sheet>
     }
   </div>

@@ -1,9 +1,10 @@
 import test_tabs { css, open_tab, wait }
 import ./cross { Cross }
 import ./helpers {
-  SavedGarden, drawn_organs, heirloom, likeness_of, load_save, raise_seedlings, saved_journal,
-  seen_in, shapes_of,
+  SavedGarden, drawn_organs, likeness_of, load_save, raise_seedlings, saved_journal, seen_in,
+  shapes_of,
 }
+import ./plant { Plant }
 import ./stock
 
 with test_tabs
@@ -90,16 +91,16 @@ test "on a short phone, the close-up opens with the whole flower in view" {
 test "on any phone, upright or on its side, each dialog opens at its top with a button in view" {
   set_time_limit(3m)
   (width, height) = each((320, 568), (375, 667), (390, 844), (568, 320), (740, 360))
-  opener = each("Look at Ivy", "Start over", "Go to the show for 31 points")
+  opener = each("Look at Ivy", "Start over", "Go to the show for 25 points")
   tab = open_tab("/")
   tab.set_reduced_motion(true)
   tab.resize(width, height)
-  parent = stock.heirlooms[0]
-  load_save(tab, SavedGarden {
-    bench: [0, 1, 2].map(heirloom),
-    cross: Cross.between(parent, parent),
-  })
 
+  // Plants on their last show make the verdict longer.
+  parent = stock.heirlooms[0]
+  bench =
+    List.filled_by(5, id => Plant { id, genome: parent, shows_left: if id == 0 { 3 } else { 1 } })
+  load_save(tab, SavedGarden { bench, cross: Cross.between(parent, parent) })
   tab.click(opener)
   wait(1s)
   frame = tab.bounding_box(css("dialog"))

@@ -27,6 +27,13 @@ dd { margin: 0; }
   from { opacity: 0; scale: 1.6; }
 }
 
+/* The verdict has to fit, or its button's focus scrolls the flower out of view. */
+@media (max-height: 32rem) and (orientation: landscape) {
+  .verdict:has(figure) { display: grid; grid-template-columns: 2fr 3fr; gap: 0 1.5rem; width: 36rem; padding: 0.75rem 1rem; }
+  .verdict figure { grid-area: 1 / 1 / span 4; align-self: center; width: min(100%, 50dvh); }
+  .rosette { right: -1rem; bottom: 3rem; width: 3rem; }
+}
+
 @media (max-width: 44rem) {
   .wishes { grid-template-columns: repeat(3, 78%); overflow-x: auto; }
 }
