@@ -7,6 +7,7 @@ import ./album { Album }
 import ./bloom { Paints }
 import ./ending { Ending }
 import ./game
+import ./garden { Garden }
 import ./glasshouse { Glasshouse }
 import ./journal { Journal }
 import ./judging { Verdict }
@@ -15,6 +16,7 @@ import ./shows { last_year }
 
 // A sowing's luck is drawn for it, by the same press.
 claim before Journal.sow(_, _, _, luck) { Random.below returned luck }
+claim before Garden.sow(_, _, _, luck) { Random.below returned luck }
 
 table Room   | label: Str {
   glasshouse | "Glasshouse"

@@ -93,4 +93,5 @@ pub proof fn showiest_flowers_are_sterile(flower: Flower) {
     == flower.diagram().sum(whorl => if whorl.organ == :petal { Int(whorl.count) } else { 0 })
   claim 0 <= flower.petals() <= 100
   claim if flower.petals() > 70 { flower.is_sterile() }
+  claim if flower.petals() > 70 { not flower.can_father() and not flower.can_bear() }
 }

@@ -52,6 +52,15 @@ test "starting over asks first, even while the buds are opening" {
   expect tab.count(css(".tray li, .bud")) == 0 and tab.is_visible("Choose a mother and a father")
 }
 
+test "starting over asks first while every plant is in the tray" {
+  tab = open_tab("/")
+  raise_seedlings(tab, "Mabel", "Albert")
+  for name in ["Mabel", "Albert", "Ivy"] { tab.click("Set {name} aside") }
+  tab.click("Start over")
+  tab.click("Keep playing")
+  expect tab.count(css(".tray li")) == 12
+}
+
 test "two tabs play one game, and a stale answer in one doesn't hold another year's show" {
   one = open_tab("/")
   other = open_tab("/")

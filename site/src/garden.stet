@@ -235,7 +235,12 @@ pub fn Garden.survivors(self) -> List<Plant> {
 }
 
 // Whether going to the show now would end the game early, with nothing left to cross.
-pub fn Garden.would_die_out(self) -> Bool { @year() < last_year and not can_breed(@survivors()) }
+pub fn Garden.would_die_out(self) -> Bool {
+  // No pot has to be saved for breeding at the last show.
+  claim if @shows.size >= last_year - 1 { not result }
+
+  @year() < last_year and not can_breed(@survivors())
+}
 
 pub fn Garden.hold_show(edit self) {
   claim if old @season() != :choosing { identical(self, old self) }

@@ -40,13 +40,34 @@ fn read_alone(frame: Str, part: json.Node) -> Journal {
 // Returns the forms that are new to the album, or none if the cross can't be made.
 pub fn Journal.sow(edit self, mother_id: Int, father_id: Int, luck: Int) -> List<Form>? {
   claim if result is none { identical(self, old self) }
+
+  // The garden is sown with these very parents and this luck, whenever it can be.
+  claim (result is not none, @garden) == sowing(old @garden, mother_id, father_id, luck)
   claim @record == old @record
   claim loses_nothing(old @album, @album)
+  claim if result is not none {
+    every plant in @garden.tray { is_matched(plant, @album) }
+  }
 
   if not @garden.sow(mother_id, father_id, luck) { return none }
   missing = Form.all.filter(form => not @album.has(form))
   for plant in copy @garden.tray { @press(plant) }
   missing.filter(form => @album.has(form))
+}
+
+spec fn sowing(garden: Garden, mother_id: Int, father_id: Int, luck: Int) -> (Bool, Garden) {
+  var sown = garden
+  is_sown = sown.sow(mother_id, father_id, luck)
+  (is_sown, sown)
+}
+
+// The album has a seedling's form, in a plant that's at least as full.
+spec fn is_matched(plant: Plant, album: Map<Form, Plant>) -> Bool {
+  if plant.origin is :seed(_, _) and plant.form() is some(form) {
+    album.get(form) is some(pressed) and pressed.petals() >= plant.petals()
+  } else {
+    true
+  }
 }
 
 // A pressed plant is only ever replaced by a fuller one.
@@ -66,6 +87,7 @@ fn Journal.press(edit self, plant: Plant) {
 pub fn Journal.start_over(edit self) {
   claim @record == max(old @record, old @garden.score())
   claim identical(@album, old @album)
+  claim @garden == Garden()
 
   @record = max(@record, @garden.score())
   @garden = Garden()
