@@ -168,6 +168,8 @@ fn drop_plans() {
   (@mother_id, @father_id, @verdict) = (none, none, none)
   close_sheet()
   skip_opening()
+
+  // Stopping an action withdraws the question that it's asking.
   go_to_show.stop()
   start_over.stop()
 }
