@@ -1,8 +1,9 @@
-import test_tabs { BrowserTab, css, in_row, open_tab }
+import test_tabs { BrowserTab, css, in_row, open_tab, wait }
 import ./cross { Cross }
 import ./flower { rings }
 import ./genome { Genome }
-import ./helpers { SavedGarden, load_save, raise_seedlings, start_cross }
+import ./helpers { SavedGarden, go_to_show, load_save, raise_seedlings, start_cross }
+import ./stock { heirlooms }
 
 with test_tabs
 
@@ -10,16 +11,20 @@ with test_tabs
 const carrier = Genome { a: (5, 7), b: (4, 6), c: (5, 2) }
 const plain = Genome { a: (5, 5), b: (4, 4), c: (5, 5) }
 
-// Opens a game whose one seedling, Alder, hasn't been under the lens.
-fn open_seedling(genome: Genome, browser: Str) -> BrowserTab {
-  tab = open_tab("/", browser: browser)
+// Loads a game whose one seedling, Alder, hasn't been under the lens.
+fn load_seedling(tab: BrowserTab, genome: Genome, mother: Genome, father: Genome) {
   load_save(tab, SavedGarden {
-    bench: [Plant { id: 0, genome: carrier }],
+    bench: [Plant { id: 0, genome: mother }],
     tray: [Plant { id: 3, genome, origin: :seed("Mabel", "Mabel"), is_known: false }],
-    cross: Cross.between(carrier, carrier),
+    cross: Cross.between(mother, father),
   })
 
   tab.click("Look at Alder")
+}
+
+fn open_seedling(genome: Genome, browser: Str) -> BrowserTab {
+  tab = open_tab("/", browser: browser)
+  load_seedling(tab, genome, carrier, carrier)
   tab
 }
 
@@ -32,6 +37,11 @@ fn marked_rings(tab: BrowserTab) -> List<List<Int>> {
       )
       .map(ring => Int(ring))
   )
+}
+
+// The signals that the diagram marks as hiding a copy that reaches no ring.
+fn marked_no_ring(tab: BrowserTab) -> List<Signal> {
+  Signal.all.filter(signal => tab.is_visible(css(".diagram .signal-{signal.name} .no-ring")))
 }
 
 fn all_that_shows(tab: BrowserTab) -> Text {
@@ -72,6 +82,66 @@ test "the lens can find that a seedling hides nothing" {
   tab.click("Use the lens on Alder")
   expect tab.texts(css(".tray .secrets")) == ["hides nothing"]
   expect tab.count(css(".carried")) == 0
+}
+
+test "a diagram marks the hidden copies that follow from the parents, as it will in spring" {
+  tab = open_tab("/")
+  load_seedling(tab, Genome { a: (5, 7), b: (5, 6), c: (0, 3) }, heirlooms[0], heirlooms[2])
+  expect tab.texts(css(".tray .secret")) == ["A7", "B6", "C0"]
+  dots: List<List<Int>> = [[1, 2, 3, 4, 5, 6, 7], [1, 2, 3, 4, 5, 6], []]
+  expect marked_rings(tab) == dots and marked_no_ring(tab) == [:c]
+
+  tab.click("Keep Alder")
+  go_to_show(tab)
+  tab.click("On to year 2")
+  tab.click("Look at Alder")
+  expect marked_rings(tab) == dots and marked_no_ring(tab) == [:c]
+}
+
+test "a hidden copy that reaches no ring has a mark of its own, which the key explains" {
+  tab = open_tab("/")
+  tab.click("Look at Mabel")
+  expect marked_rings(tab) == [[], [2, 3, 4, 5, 6], []] and marked_no_ring(tab) == [:c]
+  expect tab.texts(css(".key li"))
+    == ["A hidden copy reaches here", "A hidden copy reaches no ring"]
+}
+
+test "each signal is marked by itself, and a chance gets no mark until the lens settles it" {
+  tab = open_tab("/")
+  load_seedling(tab, Genome { a: (5, 3), b: (4, 6), c: (5, 2) }, heirlooms[0], heirlooms[2])
+  expect tab.texts(css(".tray .secret")) == ["A5", "B5/6?", "C2/3?"]
+  expect marked_rings(tab) == [[1, 2, 3, 4, 5], [], []] and marked_no_ring(tab) == []
+  tab.click("Use the lens on Alder")
+  expect marked_rings(tab) == [[1, 2, 3, 4, 5], [1, 2, 3, 4, 5, 6], [6, 7]]
+  expect marked_no_ring(tab) == []
+}
+
+test "a seedling that only may hide A7 and C0 has no marks, though it does hide them" {
+  tab = open_tab("/")
+  load_seedling(tab, Genome { a: (5, 7), b: (5, 5), c: (5, 0) }, heirlooms[0], heirlooms[1])
+  expect tab.texts(css(".tray .secret")) == ["A7?", "C0/4?"]
+  expect tab.count(css(".carried, .no-ring, .key")) == 0
+}
+
+test "nothing is marked until the bud has opened, not even on the gift" {
+  tab = open_tab("/")
+  start_cross(tab, "Mabel", "Ivy")
+  wait(4200ms)
+  expect tab.is_visible("6 of 7 rings")
+  names = tab.texts(css(".tray h3"))
+  for name in names {
+    tab.click("Look at {name}")
+    expect tab.count(css(".carried, .no-ring, .key")) == 0
+  }
+
+  tab.click("Look at Mabel")
+  expect marked_no_ring(tab) == [:c]
+
+  wait(1s)
+  for name in names {
+    tab.click("Look at {name}")
+    expect tab.count(css(".carried")) > 0
+  }
 }
 
 test "the keyboard can find out what a flower's badge means" {
