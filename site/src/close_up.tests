@@ -1,3 +1,4 @@
+import random
 import test_tabs { BrowserTab, css, in_row, open_tab, wait }
 import ./cross { Cross }
 import ./flower { rings }
@@ -121,6 +122,37 @@ test "a seedling that only may hide A7 and C0 has no marks, though it does hide 
   load_seedling(tab, Genome { a: (5, 7), b: (5, 5), c: (5, 0) }, heirlooms[0], heirlooms[1])
   expect tab.texts(css(".tray .secret")) == ["A7?", "C0/4?"]
   expect tab.count(css(".carried, .no-ring, .key")) == 0
+}
+
+// Works out from the chips on a card what its diagram has to mark.
+fn expect_marks_to_follow_the_chips(tab: BrowserTab, card: Str) {
+  (dots, no_ring) = (marked_rings(tab), marked_no_ring(tab))
+  for at, signal in Signal.all {
+    sure = tab.texts(css("{card} .secret.signal-{signal.name}"))
+      .filter(chip => not chip.ends_with("?"))
+      .map(chip => Reach(chip[1..].to_int() else panic("a sure chip has one reach")))
+    expect dots[at]
+      == rings.filter(ring => sure.any(reach => signal.covers(reach, ring))).map(ring => Int(ring))
+    expect no_ring.has(signal) == sure.has(0)
+  }
+}
+
+test "a diagram marks just the copies whose chips have no question mark" (
+  pairing: Cross,
+  luck: Int,
+) {
+  set_time_limit(2m)
+  var rng = random.new(luck)
+  tab = open_tab("/")
+  load_seedling(tab, pairing.seed(edit rng), pairing.mother, pairing.father)
+  expect_marks_to_follow_the_chips(tab, ".tray")
+  if tab.is_visible("Use the lens on Alder") {
+    tab.click("Use the lens on Alder")
+    expect_marks_to_follow_the_chips(tab, ".tray")
+  }
+
+  tab.click("Look at Mabel")
+  expect_marks_to_follow_the_chips(tab, ".bench")
 }
 
 test "nothing is marked until the bud has opened, not even on the gift" {

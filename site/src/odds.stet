@@ -109,6 +109,14 @@ pub fn known_promise(subject: Plant) -> Flower? {
   if subject.is_known { subject.genome.promise() } else { none }
 }
 
+// A diagram marks a signal's hidden copy exactly when the gardener is sure of it.
+pub proof fn marks_follow_the_chips(subject: Plant, signal: Signal, this_year: Cross?) {
+  spec marked = (known_promise(subject) else subject.flower()).reach(signal)
+  spec chip = hunches(subject, signal, this_year)
+  claim (marked != subject.genome.shown(signal)) == any hunch in chip { hunch.percent == 100 }
+  claim every hunch in chip { (hunch.reach == marked) == (hunch.percent == 100) }
+}
+
 // Until the lens is used, two seedlings that look alike can't be told apart by what they hide.
 pub proof fn only_the_lens_tells(pairing: Cross, one: Plant, other: Plant, signal: Signal) {
   require not one.is_known and not other.is_known and one.flower() == other.flower()
