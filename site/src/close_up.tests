@@ -103,8 +103,7 @@ test "a hidden copy that reaches no ring has a mark of its own, which the key ex
   tab = open_tab("/")
   tab.click("Look at Mabel")
   expect marked_rings(tab) == [[], [2, 3, 4, 5, 6], []] and marked_no_ring(tab) == [:c]
-  expect tab.texts(css(".key li"))
-    == ["A hidden copy reaches here", "A hidden copy reaches no ring"]
+  expect tab.texts(css(".key li")) == ["Hidden copy reaches here", "Hidden copy reaches no ring"]
 }
 
 test "each signal is marked by itself, and a chance gets no mark until the lens settles it" {
@@ -137,12 +136,24 @@ fn expect_marks_to_follow_the_chips(tab: BrowserTab, card: Str) {
   }
 }
 
-test "a diagram marks just the copies whose chips have no question mark" (
-  pairing: Cross,
-  luck: Int,
-) {
+fn draw_genome(edit rng: random.Rng) -> Genome {
+  Genome {
+    a: (Reach(rng.below(8)), Reach(rng.below(8))),
+    b: (Reach(rng.below(8)), Reach(rng.below(8))),
+    c: (Reach(rng.below(8)), Reach(rng.below(8))),
+  }
+}
+
+fn draw_cross(edit rng: random.Rng) -> Cross {
+  loop {
+    if Cross.between(draw_genome(edit rng), draw_genome(edit rng)) is some(found) { return found }
+  }
+}
+
+test "a diagram marks just the copies whose chips have no question mark" {
   set_time_limit(2m)
-  var rng = random.new(luck)
+  var rng = random.new(each(0..24))
+  pairing = draw_cross(edit rng)
   tab = open_tab("/")
   load_seedling(tab, pairing.seed(edit rng), pairing.mother, pairing.father)
   expect_marks_to_follow_the_chips(tab, ".tray")

@@ -12,7 +12,9 @@ pub view Diagram(
   carried: Flower? = none,
   open_rings: Reach = ring_count,
 ) {
-  <ol class="diagram" aria-label="Diagram, from the rim to the center">
+  live has_marks = (carried else flower) != flower
+
+  <ol class="diagram" class.with-margin={carried is not none} aria-label="Diagram, from the rim to the center">
     for whorl in flower.diagram() {
       <li>
         <small>{ring_label(whorl.ring)}</small>
@@ -33,6 +35,12 @@ pub view Diagram(
       </li>
     }
   </ol>
+  if @has_marks {
+    <ul class="key" aria-label="Key to the diagram's marks">
+      <li><span class="dots"></span>"Hidden copy reaches here"</li>
+      <li><span class="no-ring"></span>"Hidden copy reaches no ring"</li>
+    </ul>
+  }
 }
 
 view Band(signal: Signal, ring: Ring, reach: Reach, hidden_reach: Reach) {
@@ -42,6 +50,8 @@ view Band(signal: Signal, ring: Ring, reach: Reach, hidden_reach: Reach) {
     class.carried={hidden_reach != reach and signal.covers(hidden_reach, ring)}
   >
     if signal.covers(reach, ring) { {signal.letter} }
+    // A copy that reaches no ring is marked past the end of its row.
+    if ring == ring_count and hidden_reach == 0 and reach != 0 { <span class="no-ring"></span> }
   </span>
 }
 

@@ -102,19 +102,47 @@ pub fn is_in_doubt(subject: Plant, this_year: Cross?) -> Bool {
   Signal.all.any(signal => hunches(subject, signal, this_year).any(hunch => hunch.percent < 100))
 }
 
-// The hidden copies that a plant's diagram may mark.
-pub fn known_promise(subject: Plant) -> Flower? {
-  claim if subject.is_known { result == subject.genome.promise() } else { result is none }
+// The hidden copies that a plant's diagram marks. Where none is certain, this has the reach that
+// shows.
+pub fn known_promise(subject: Plant, this_year: Cross?) -> Flower {
+  claim if subject.is_known { result == subject.genome.promise() }
 
-  if subject.is_known { subject.genome.promise() } else { none }
+  Flower {
+    a: known_reach(subject, :a, this_year),
+    b: known_reach(subject, :b, this_year),
+    c: known_reach(subject, :c, this_year),
+  }
+}
+
+fn known_reach(subject: Plant, signal: Signal, this_year: Cross?) -> Reach {
+  sure = hunches(subject, signal, this_year).first_where(hunch => hunch.percent == 100)
+  sure?.reach else subject.genome.shown(signal)
 }
 
 // A diagram marks a signal's hidden copy exactly when the gardener is sure of it.
 pub proof fn marks_follow_the_chips(subject: Plant, signal: Signal, this_year: Cross?) {
-  spec marked = (known_promise(subject) else subject.flower()).reach(signal)
+  spec marked = known_promise(subject, this_year).reach(signal)
   spec chip = hunches(subject, signal, this_year)
   claim (marked != subject.genome.shown(signal)) == any hunch in chip { hunch.percent == 100 }
   claim every hunch in chip { (hunch.reach == marked) == (hunch.percent == 100) }
+}
+
+// A seedling is never marked with a copy that it doesn't have.
+pub proof fn marks_never_mislead(pairing: Cross, seedling: Plant, signal: Signal) {
+  require is_child(seedling.genome, pairing.mother, pairing.father)
+  spec marked = known_promise(seedling, pairing).reach(signal)
+  claim marked == seedling.genome.shown(signal) or marked == seedling.genome.carried(signal)
+
+  the_truth_is_never_ruled_out(pairing, seedling.genome, signal)
+  spec possible = carried_behind(pairing, signal, seedling.genome.shown(signal))
+  prove 1 <= possible.size <= 4
+  only_all_is_certain(possible, marked, seedling.genome.carried(signal))
+}
+
+// With at most four ways to deal a gene, no mere chance is rounded up to 100 percent.
+proof fn only_all_is_certain(possible: [Reach], marked: Reach, truth: Reach) {
+  require possible.size <= 4 and possible.has(truth)
+  claim if percent(possible.count(it => it == marked), possible.size) == 100 { marked == truth }
 }
 
 // Until the lens is used, two seedlings that look alike can't be told apart by what they hide.
@@ -122,5 +150,5 @@ pub proof fn only_the_lens_tells(pairing: Cross, one: Plant, other: Plant, signa
   require not one.is_known and not other.is_known and one.flower() == other.flower()
   claim hunches(one, signal, pairing) == hunches(other, signal, pairing)
   claim is_in_doubt(one, pairing) == is_in_doubt(other, pairing)
-  claim known_promise(one) == known_promise(other)
+  claim known_promise(one, pairing) == known_promise(other, pairing)
 }
