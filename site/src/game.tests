@@ -1,5 +1,5 @@
 import json
-import test_tabs { BrowserTab, css, open_tab, wait }
+import test_tabs { BrowserTab, css, open_blank_tab, open_tab, wait }
 import ./cross { Cross }
 import ./genome { Genome }
 import ./helpers {
@@ -168,6 +168,62 @@ fn played_journal() -> Journal {
   played.garden.hold_show()
   expect played.album.has(:single) and played.album.size > 1
   played
+}
+
+fn open_save(text: Str) -> BrowserTab {
+  tab = open_blank_tab()
+  tab.store(:local, "journal", text)
+  tab.visit("/")
+  tab
+}
+
+// What the notice about a damaged save says was lost, or none if there's no notice.
+fn told_lost(tab: BrowserTab) -> Text? {
+  notices = tab.texts(css(".toast", showing: "Your save was damaged"))
+  expect notices.size <= 1
+  Text((try (try notices.first()).cut_text("couldn't be read: ").1).cut('.').0)
+}
+
+const unreadable_bench = `{"garden":{"bench":"x"},"record":1200}`
+const everything = "the game in hand, the best score and the album"
+
+test "the player is told of a game that couldn't be read, until a move has been saved" {
+  tab = open_save(unreadable_bench)
+  expect tab.texts(css(".standing dd")) == ["1 of 10", "0"]
+  expect told_lost(tab) == "the game in hand"
+  wait(10m)
+  expect told_lost(tab) == "the game in hand"
+  tab.reload()
+  expect told_lost(tab) == "the game in hand"
+
+  start_cross(tab, "Mabel", "Albert")
+  expect told_lost(tab) is none and saved_journal(tab).record == 1200
+  tab.reload()
+  expect told_lost(tab) is none
+}
+
+test "the player is told of one spoiled plant in the album, and the game goes on" {
+  var played = Journal {}
+  for luck in [7, 8] {
+    expect played.sow(0, 1, luck) is not none
+    played.garden.hold_show()
+  }
+
+  expect played.album.size == 3
+  tab = open_save(json.encode(played).replace(`"green_eye"`, `"green_ear"`))
+  expect tab.texts(css(".standing dd"))[0] == "3 of 10"
+  expect told_lost(tab) == "1 pressed plant"
+  tab.click("Album")
+  expect tab.is_visible("2 of 12 forms raised")
+}
+
+test "a save that isn't a journal at all is said to have lost everything" {
+  expect told_lost(open_save(each("not json", "", "null", "[]"))) == everything
+}
+
+test "a first visit and a save that reads whole get no notice" {
+  expect open_tab("/").count(css(".toast")) == 0
+  expect open_save(each(json.encode(played_journal()), `{"record":5}`)).count(css(".toast")) == 0
 }
 
 // A save in which just the value at `path` has been replaced by nonsense.
