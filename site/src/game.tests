@@ -256,8 +256,8 @@ fn damages(tree: json.Tree, depth: Int) -> List<Damage> {
   found
 }
 
-test "damage to a save costs only the game, best score or pressed plant that it's in" {
-  set_time_limit(3m)
+test "damage to a save costs only the part that it's in, and the player is told which" {
+  set_time_limit(12m)
   whole = played_journal()
   tab = open_tab("/")
   for Damage { path, save } in damages(json.parse(json.encode(whole)).tree(), 4)[1..] {
@@ -265,6 +265,12 @@ test "damage to a save costs only the game, best score or pressed plant that it'
     tab.reload()
     expect tab.texts(css(".standing dd"))
       == if path[0] == "garden" { ["1 of 10", "0"] } else { ["2 of 10", "31"] }
+
+    expect told_lost(tab) == match path[0] {
+      "garden" => "the game in hand"
+      "record" => "the best score"
+      else => if path.size == 1 { "the album" } else { "1 pressed plant" }
+    }
 
     var kept = whole.album.values()
     if path == ["album"] { kept.clear() }
@@ -282,6 +288,81 @@ test "damage to a save costs only the game, best score or pressed plant that it'
     start_cross(tab, "Mabel", "Albert")
     expect saved_journal(tab).record == (if path[0] == "record" { 31 } else { 900 })
   }
+}
+
+test "the notice names every part that was lost, and none that was read or was never there" {
+  set_time_limit(2m)
+  (game_part, game_lost) = each(("", ""), (`"garden":{"bench":[]},`, ""), (`"garden":7,`, "game"))
+  (score_part, score_lost) = each(("", ""), (`"record":5,`, ""), (`"record":null,`, "best score"))
+  plate = json.parse(json.encode(played_journal())).at("album").item(0).json()
+  (album_part, plants_lost) = each(
+    (`"album":[]`, ""),
+    (`"album":[1,` + plate + ",2]", "2 pressed plants"),
+    (`"album":{}`, "album"),
+  )
+
+  told = told_lost(open_save("\{{game_part}{score_part}{album_part}}")) else ""
+  expect ["game", "best score", "2 pressed plants", "album"].filter(part => told.contains(part))
+    == [game_lost, score_lost, plants_lost].filter(part => not part.is_empty())
+}
+
+test "whatever is pressed, the notice goes just when the damaged save has been replaced" {
+  set_time_limit(3m)
+  parent = heirloom(0)
+  sown = SavedGarden {
+    bench: [parent],
+    tray: [Plant { ..parent, id: 3, is_known: false }],
+    cross: Cross.between(parent.genome, parent.genome),
+  }
+
+  damaged = each("not json", `{"record":"x","garden":` + json.encode(sown) + "}")
+  is_full = each(false, true)
+  tab = open_save(damaged)
+  var saves = 0
+  for button in buttons_of(tab).filter(it => it != "OK" and it != "Dismiss") {
+    tab.set_storage_full(false)
+    tab.store(:local, "journal", damaged)
+    tab.reload()
+    tab.set_storage_full(is_full)
+    tab.click(button)
+    if button == "Start over" { tab.click("Clear the bench") }
+    is_saved = tab.stored(:local, "journal") != damaged
+    expect (told_lost(tab) is none) == is_saved
+    if is_saved { saves += 1 }
+  }
+
+  expect saves == (if is_full { 0 } else if damaged == "not json" { 1 } else { 5 })
+}
+
+test "the notice follows what another tab does to the save" {
+  one = open_save(unreadable_bench)
+  other = open_tab("/")
+  for button in ["Start over", "Clear the bench"] { other.click(button) }
+  expect told_lost(one) is none
+  one.store(:local, "journal", "not json")
+  expect told_lost(one) == everything
+  one.store(:local, "journal", unreadable_bench)
+  expect told_lost(one) == "the game in hand"
+}
+
+test "a dismissed notice stays away, and leaves the save as it was" {
+  tab = open_save(unreadable_bench)
+  tab.click(each("OK", "Dismiss"))
+  tab.click("Album")
+  wait(1s)
+  expect told_lost(tab) is none and tab.stored(:local, "journal") == unreadable_bench
+}
+
+test "the notice is in sight without scrolling, and is read out" {
+  set_time_limit(2m)
+  (width, height) = each((1280, 800), (320, 568), (568, 320))
+  tab = open_save("not json")
+  tab.resize(width, height)
+  wait(1s)
+  box = tab.bounding_box(css(".toast"))
+  expect box.x >= 0.0 and box.x + box.width <= F64(width)
+  expect box.y >= 0.0 and box.y + box.height <= F64(height)
+  expect tab.has_text(css("[aria-live], [role=alert]"), everything)
 }
 
 test "random play never breaks the page" {
