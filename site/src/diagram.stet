@@ -14,7 +14,11 @@ pub view Diagram(
 ) {
   live has_marks = (carried else flower) != flower
 
-  <ol class="diagram" class.with-margin={carried is not none} aria-label="Diagram, from the rim to the center">
+  <ol
+    class="diagram"
+    class.with-margin={carried is not none}
+    aria-label="Diagram, from the rim to the center"
+  >
     for whorl in flower.diagram() {
       <li>
         <small>{ring_label(whorl.ring)}</small>

@@ -130,6 +130,7 @@ pub proof fn marks_follow_the_chips(subject: Plant, signal: Signal, this_year: C
 // A seedling is never marked with a copy that it doesn't have.
 pub proof fn marks_never_mislead(pairing: Cross, seedling: Plant, signal: Signal) {
   require is_child(seedling.genome, pairing.mother, pairing.father)
+
   spec marked = known_promise(seedling, pairing).reach(signal)
   claim marked == seedling.genome.shown(signal) or marked == seedling.genome.carried(signal)
 
