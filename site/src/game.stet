@@ -1,19 +1,25 @@
 // The game that's being played, and what the gardener is doing in it.
+import json
 import storage
 import widgets/dialog
 import widgets/toasts
 import ./cross { Cross }
 import ./forms { Form }
 import ./garden { bench_size }
-import ./journal { Journal }
+import ./journal { Journal, Loss }
 import ./plant { Plant }
 import ./shows { Show }
 import ./signals { Reach, ring_count }
 
+const save_key = "journal"
 const time_for_a_ring = 650ms
 
 live saved =
-  storage.slot("journal", Journal {}, from_text: journal.from_save, on.outside_change: drop_plans())
+  storage.slot(save_key, Journal {}, from_text: journal.from_save, on.outside_change: drop_plans())
+
+// What couldn't be read of the save, until a move has replaced it.
+var losses = stored_losses()
+live other_tabs = storage.watch(save_key, on.outside_change: @losses = stored_losses())
 
 var selected_id: Int? = none
 pub var is_sheet_open = false
@@ -41,6 +47,50 @@ pub live selected = find(@selected_id) else @garden.bench.first()
 pub live mother = find(@mother_id)
 pub live father = find(@father_id)
 pub live planned_cross = cross_of(@mother, @father)
+
+fn stored_losses() -> List<Loss> {
+  text = Storage.get(:local, save_key) else return []
+  journal.read_save(text).losses
+}
+
+// Stopping this takes the notice away, if it hasn't been dismissed.
+task tell_of_losses {
+  run while not @losses.is_empty()
+  restart on @losses
+
+  // A screen reader only announces what's added to a list of toasts that's already on the page.
+  await next_draw()
+  _ = await toasts.show_with_button(
+    "Your save was damaged. You've lost what couldn't be read: {journal.describe(@losses)}.",
+    "OK",
+    kind: :warning,
+    duration: 0s,
+  )
+}
+
+// Makes a move and saves it. Every move goes through here, so that the notice stays true.
+fn play<R: Owned>(move: pure fn(edit Journal) -> R) -> R {
+  found = stored_losses()
+  outcome = @saved.change(move)
+  if found != @losses {
+    // This tab missed another's write, so the gardener hasn't been told of this damage yet.
+    @losses = found
+  } else if not found.is_empty() and not @saved.has_failed {
+    replace_damaged_save()
+    @losses = stored_losses()
+  }
+
+  outcome
+}
+
+// The slot writes nothing for a move that changes nothing, such as starting a new game over. This
+// keeps a copy of the damaged text, as the slot would.
+fn replace_damaged_save() {
+  if stored_losses().is_empty() { return }
+  if Storage.set(:local, "{save_key}.unread", Storage.get(:local, save_key)) {
+    _ = Storage.set(:local, save_key, json.encode(@saved.value))
+  }
+}
 
 fn find(id: Int?) -> Plant? { @garden.find(try id) }
 
@@ -75,7 +125,7 @@ pub fn toggle_father(id: Int) {
 pub fn sow() {
   (some(bearer), some(sire)) = (@mother_id, @father_id) else return
   luck = Random.below(1_000_000_000)
-  @discoveries = @saved.change(it => it.sow(bearer, sire, luck)) else return
+  @discoveries = play(it => it.sow(bearer, sire, luck)) else return
   (@mother_id, @father_id) = (none, none)
   @selected_id = @garden.tray.first()?.id
   open_buds()
@@ -111,13 +161,13 @@ fn announce_discoveries() {
 }
 
 pub fn keep(id: Int) {
-  if @saved.change(it => it.garden.keep(id)) { select(id) }
+  if play(it => it.garden.keep(id)) { select(id) }
 }
 
-pub fn set_aside(id: Int) { @saved.change(it => it.garden.set_aside(id)) }
+pub fn set_aside(id: Int) { play(it => it.garden.set_aside(id)) }
 
 pub fn examine(id: Int) {
-  @saved.change(it => it.garden.examine(id))
+  play(it => it.garden.examine(id))
   select(id)
 }
 
@@ -125,7 +175,7 @@ pub action go_to_show() {
   skip if running
 
   if @garden.would_die_out() and not await confirm_ending() { return }
-  @saved.change(it => it.garden.hold_show())
+  play(it => it.garden.hold_show())
   @verdict = @garden.shows.last()
 }
 
@@ -148,7 +198,7 @@ pub action start_over() {
   skip if running
 
   if @season != :over and not await confirm_restart() { return }
-  @saved.change(it => it.start_over())
+  play(it => it.start_over())
   @selected_id = none
   drop_plans()
 }

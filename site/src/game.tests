@@ -345,6 +345,24 @@ test "the notice follows what another tab does to the save" {
   expect told_lost(one) == "the game in hand"
 }
 
+test "a move that runs into damage that its tab hadn't heard of tells of it" {
+  tab = open_tab("/")
+  tab.store(:local, "journal", unreadable_bench, is_heard: false)
+  raise_seedlings(tab, "Mabel", "Albert")
+  expect told_lost(tab) == "the game in hand"
+  tab.click("Keep Alder")
+  expect told_lost(tab) is none
+}
+
+test "starting over ends the notice for good, and keeps a copy of the damaged save" {
+  damaged = each("not json", unreadable_bench)
+  tab = open_save(damaged)
+  for button in ["Start over", "Clear the bench"] { tab.click(button) }
+  tab.reload()
+  expect told_lost(tab) is none and tab.stored(:local, "journal.unread") == damaged
+  expect saved_journal(tab).record == (if damaged == unreadable_bench { 1200 } else { 0 })
+}
+
 test "a dismissed notice stays away, and leaves the save as it was" {
   tab = open_save(unreadable_bench)
   tab.click(each("OK", "Dismiss"))

@@ -13,28 +13,78 @@ pub data Journal {
 
 pub Journal is Json
 
+// A part of a save that couldn't be read. If it's the whole album, its plants can't be counted.
+pub type Loss = game | record | plants(count: Int) | album
+
+pub data Reading { journal: Journal?, losses: List<Loss> }
+
 // Reads a save. If some of it can't be read, the game, the best score and each pressed plant are
 // read one by one, so that only the damaged ones are lost.
-pub fn from_save(text: Str) -> Journal? {
-  if json.try_decode<Journal>(text) is some(whole) { return whole }
-  doc = json.parse(text) catch _ { return none }
-  var found = Journal {
-    garden: read_alone(`{"garden": ?}`, doc.at("garden")).garden,
-    record: read_alone(`{"record": ?}`, doc.at("record")).record,
+pub fn read_save(text: Str) -> Reading {
+  claim if json.try_decode<Journal>(text) is some(whole) {
+    result.journal == whole and result.losses.is_empty()
   }
 
-  if doc.at("album").value() is :list(entries) {
-    for entry in entries {
-      for form, plant in read_alone(`{"album": [?]}`, entry).album { found.album[form] = plant }
+  claim if result.journal is none { result.losses == [:game, :record, :album] }
+
+  if json.try_decode<Journal>(text) is some(whole) { return Reading { journal: whole, losses: [] } }
+  nothing = Reading { journal: none, losses: [:game, :record, :album] }
+  doc = json.parse(text) catch _ { return nothing }
+  if doc.root().value() is not :object(_) { return nothing }
+
+  var found = Journal {}, losses = List<Loss>()
+  if doc.root().get("garden") is some(part) {
+    if read_alone(`{"garden": ?}`, part) is some(it) {
+      found.garden = it.garden
+    } else {
+      losses.push(:game)
     }
   }
 
-  found
+  if doc.root().get("record") is some(part) {
+    if read_alone(`{"record": ?}`, part) is some(it) {
+      found.record = it.record
+    } else {
+      losses.push(:record)
+    }
+  }
+
+  match doc.at("album").value() {
+    :list(entries) => {
+      var count = 0
+      for entry in entries {
+        count += 1
+        alone = read_alone(`{"album": [?]}`, entry) else continue
+        for form, plant in alone.album { found.album[form] = plant }
+      }
+
+      if count > found.album.size { losses.push(:plants(count - found.album.size)) }
+    }
+    :missing | :null => {}
+    else => losses.push(:album)
+  }
+
+  Reading { journal: found, losses }
 }
 
-// Reads a save that has nothing but this one part, or else gives a blank journal.
-fn read_alone(frame: Str, part: json.Node) -> Journal {
-  json.try_decode<Journal>(frame.replace("?", part.json())) else Journal {}
+pub fn from_save(text: Str) -> Journal? { read_save(text).journal }
+
+// Reads a save that has nothing but this one part.
+fn read_alone(frame: Str, part: json.Node) -> Journal? {
+  json.try_decode<Journal>(frame.replace("?", part.json()))
+}
+
+// Names what was lost, as in "the best score and 2 pressed plants".
+pub fn describe(losses: [Loss]) -> Text {
+  var names = losses.map(loss => match loss {
+    :game => Text("the game in hand")
+    :record => "the best score"
+    :plants(count) => count.with_noun("pressed plant", "pressed plants")
+    :album => "the album"
+  })
+
+  last = names.pop() else return "nothing"
+  if names.is_empty() { last } else { "{names.join(", ")} and {last}" }
 }
 
 // Returns the forms that are new to the album, or none if the cross can't be made.
