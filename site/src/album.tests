@@ -1,7 +1,12 @@
-import test_tabs { css, open_tab, wait }
+import json
+import test_tabs { css, in_row, open_tab, wait }
 import ./flower { Flower }
+import ./garden { Garden }
+import ./genome { Genome }
+import ./journal { Journal }
+import ./plant { Plant }
 import ./helpers {
-  likeness_of, raise_seedlings, saved_journal, seen_in, start_cross, true_breeding,
+  SavedGarden, likeness_of, raise_seedlings, saved_journal, seen_in, start_cross, true_breeding,
 }
 
 with test_tabs
@@ -43,4 +48,39 @@ test "a plate draws its pressed plant, or else the example that it says to try f
       expect seen_in(tab, plate) == likeness_of(true_breeding(form.example))
     }
   }
+}
+
+test "the album waits for the buds, however they come to open" {
+  tab = open_tab("/")
+  start_cross(tab, "Mabel", "Albert")
+  tab.click("Album")
+  wait(2s)
+  expect tab.texts(css("main h2")) == ["0 of 12 forms raised"]
+  expect saved_journal(tab).album.size == 3
+
+  match each("wait", "skip", "reload") {
+    "wait" => wait(2600ms)
+    "skip" => for button in ["Glasshouse", "Open them now"] { tab.click(button) }
+    else => tab.reload()
+  }
+
+  tab.click("Album")
+  expect tab.texts(css("main h2")) == ["3 of 12 forms raised"]
+  expect tab.texts(css(".album li:not(.missing) h3")) == ["single", "semi-double", "green eye"]
+}
+
+test "a plate keeps its plant until a fuller one has opened" {
+  tab = open_tab("/")
+  parent = Plant { id: 0, genome: Genome { a: (5, 5), b: (6, 6), c: (5, 0) } }
+  pressed = Plant { id: 1, genome: true_breeding(Flower { a: 5, b: 5, c: 0 }) }
+  garden = json.decode<Garden>(json.encode(SavedGarden { bench: [parent] }))
+  album = Map.of([pressed], plant => (Form.green_eye, plant))
+  tab.store(:local, "journal", json.encode(Journal { garden, album }))
+  start_cross(tab, "Mabel", "Mabel")
+  tab.click("Album")
+  caption = in_row("green eye", css(".caption"))
+  wait(4500ms)
+  expect tab.texts(caption) == ["‘Albert’, 44 petals"]
+  wait(100ms)
+  expect tab.texts(caption)[0].ends_with(", 49 petals")
 }
