@@ -6,7 +6,8 @@ import ./genome { Genome }
 import ./journal { Journal }
 import ./plant { Plant }
 import ./helpers {
-  SavedGarden, likeness_of, raise_seedlings, saved_journal, seen_in, start_cross, true_breeding,
+  SavedGarden, go_to_show, likeness_of, raise_seedlings, saved_journal, seen_in, start_cross,
+  true_breeding,
 }
 
 with test_tabs
@@ -83,4 +84,22 @@ test "a plate keeps its plant until a fuller one has opened" {
   expect tab.texts(caption) == ["‘Albert’, 44 petals"]
   wait(100ms)
   expect tab.texts(caption)[0].ends_with(", 49 petals")
+}
+
+test "until the last ring opens, the whole album looks as it did before the sowing" {
+  set_time_limit(2m)
+  tab = open_tab("/")
+  raise_seedlings(tab, "Mabel", "Mabel")
+  go_to_show(tab)
+  for button in ["On to year 2", "Album"] { tab.click(button) }
+  earlier = (tab.texts(css("main")), tab.count(css("main .organ")), tab.count(css(".missing")))
+
+  tab.click("Glasshouse")
+  start_cross(tab, each("Albert", "Ivy"), each("Albert", "Ivy"))
+  tab.click("Album")
+  for ring in 0..=7 {
+    now = (tab.texts(css("main")), tab.count(css("main .organ")), tab.count(css(".missing")))
+    expect (now == earlier) == (ring < 7)
+    wait(650ms)
+  }
 }

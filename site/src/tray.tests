@@ -1,5 +1,5 @@
 import test_tabs { css, open_tab }
-import ./helpers { go_to_show, raise_seedlings, start_cross }
+import ./helpers { go_to_show, raise_seedlings, saved_journal, start_cross }
 
 with test_tabs
 
@@ -57,5 +57,20 @@ test "nothing can be moved, examined or shown while it's in bud" {
     "Go to the show for 31 points",
   ] {
     expect tab.is_disabled(button)
+  }
+}
+
+test "while the buds are shut, no room can tell one pod from another" {
+  set_time_limit(2m)
+  (mother, father) = each(("Mabel", "Albert"), ("Mabel", "Ivy"), ("Ivy", "Ivy"))
+  tabs = ["one", "other"].map(browser => open_tab("/", browser: browser))
+  for tab in tabs { start_cross(tab, mother, father) }
+  pods = tabs.map(tab => saved_journal(tab).garden.tray.map(plant => plant.flower()))
+  expect pods[0] != pods[1]
+
+  for button in ["Look at Cora", "Signals", "Album"] {
+    for tab in tabs { tab.click(button) }
+    expect tabs[0].screen() == tabs[1].screen()
+    expect tabs[0].count(css("*")) == tabs[1].count(css("*"))
   }
 }
