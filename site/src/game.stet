@@ -29,6 +29,9 @@ var father_id: Int? = none
 // How far the buds in the tray have opened.
 pub var open_rings: Reach = ring_count
 
+// The album as it was before the sowing, which is shown until the buds have opened.
+var earlier_album = Map<Form, Plant>()
+
 // The forms in the tray that are new to the album, which are announced once the buds have opened.
 var discoveries: List<Form> = []
 
@@ -36,7 +39,7 @@ var discoveries: List<Form> = []
 pub var verdict: Show? = none
 
 pub live garden = @saved.value.garden
-pub live album = @saved.value.album
+pub live album = if @is_opening { @earlier_album } else { @saved.value.album }
 pub live record = @saved.value.record
 pub live season = @garden.season()
 pub live year = if @season == :over { @garden.shows.size } else { @garden.year() }
@@ -125,6 +128,7 @@ pub fn toggle_father(id: Int) {
 pub fn sow() {
   (some(bearer), some(sire)) = (@mother_id, @father_id) else return
   luck = Random.below(1_000_000_000)
+  @earlier_album = @album
   @discoveries = play(it => it.sow(bearer, sire, luck)) else return
   (@mother_id, @father_id) = (none, none)
   @selected_id = @garden.tray.first()?.id

@@ -64,7 +64,14 @@ view Chip(hunches: [Hunch]) {
 }
 
 pub view LensButton(plant: Plant) {
-  if odds.is_in_doubt(plant, game.garden.cross) {
+  // Whether a seedling is in doubt depends on its looks, so every bud has the button.
+  is_offered = if game.is_opening {
+    not plant.is_known
+  } else {
+    odds.is_in_doubt(plant, game.garden.cross)
+  }
+
+  if is_offered {
     <button
       class="small icon"
       aria-label="Use the lens on {plant.name()}"
