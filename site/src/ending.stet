@@ -7,7 +7,7 @@ import ./shows { last_year }
 
 pub view Ending() {
   live score = game.garden.score()
-  live rosettes = game.garden.shows.count(show => show.has_rosette())
+  live rosettes = game.garden.shows.count(show => show.has_rosette(game.wish_of(show.year)))
 
   <section class="ending">
     <p class="hint">
@@ -33,12 +33,13 @@ pub view Ending() {
 view Parade() {
   <ol class="parade" aria-label="Your best in each show">
     for show in game.garden.shows {
-      best = show.best() else continue
+      wish = game.wish_of(show.year)
+      best = show.best(wish) else continue
       <li>
         <Portrait plant={best}/>
         <h3>{best.name()}</h3>
-        <p class="hint" class.won={show.has_rosette()}>
-          if show.has_rosette() { <Icon name={icons.award}/> }
+        <p class="hint" class.won={show.has_rosette(wish)}>
+          if show.has_rosette(wish) { <Icon name={icons.award}/> }
           "Year {show.year} · {best.petals()} petals"
         </p>
       </li>

@@ -8,7 +8,7 @@ import ./forms { Form }
 import ./garden { bench_size }
 import ./journal { Journal, Loss }
 import ./plant { Plant }
-import ./shows { Show }
+import ./shows { Show, Wish, Year }
 import ./signals { Reach, ring_count }
 
 const save_key = "journal"
@@ -43,13 +43,16 @@ pub live album = if @is_opening { @earlier_album } else { @saved.value.album }
 pub live record = @saved.value.record
 pub live season = @garden.season()
 pub live year = if @season == :over { @garden.shows.size } else { @garden.year() }
-pub live wish = shows.wish_of(@garden.year())
+live stock = @garden.stock()
+pub live wish = wish_of(@garden.year())
 pub live free_pots = bench_size - @garden.bench.size
 pub live is_opening = @open_rings < ring_count
 pub live selected = find(@selected_id) else @garden.bench.first()
 pub live mother = find(@mother_id)
 pub live father = find(@father_id)
 pub live planned_cross = cross_of(@mother, @father)
+
+pub fn wish_of(year: Year) -> Wish { @stock.wish_of(year) }
 
 fn stored_losses() -> List<Loss> {
   text = Storage.get(:local, save_key) else return []

@@ -3,8 +3,8 @@ import json { Json }
 import random
 import ./cross { Cross, is_child }
 import ./plant { Origin, Plant, lifespan }
-import ./shows { Show, Year, last_year }
-import ./stock
+import ./shows { Show, Wish, Year, last_year }
+import ./stock { Stock, classic, heirloom_count }
 
 pub const bench_size = 5
 pub const seeds_in_a_pod = 8
@@ -44,13 +44,21 @@ pub fn Garden.new() -> Garden {
   claim only_seedlings_are_unknown(result)
 
   Garden {
-    bench: List.filled_by(stock.heirlooms.size, id => Plant { id, genome: stock.heirlooms[id] }),
+    bench: List.filled_by(heirloom_count, id => Plant { id, genome: classic.heirlooms[id] }),
   }
 }
 
 pub fn Garden.year(self) -> Year { min(@shows.size + 1, last_year) }
 
-pub fn Garden.score(self) -> Int { @shows.sum(show => show.points()) }
+pub fn Garden.stock(self) -> Stock { classic }
+
+// This year's wish.
+pub fn Garden.wish(self) -> Wish { @stock().wish_of(@year()) }
+
+pub fn Garden.score(self) -> Int {
+  fixed = @stock()
+  @shows.sum(show => show.points(fixed.wish_of(show.year)))
+}
 
 pub fn Garden.season(self) -> Season {
   claim (result == :choosing) == (@cross is not none)
@@ -113,9 +121,9 @@ pub fn Garden.sow(edit self, mother_id: Int, father_id: Int, luck: Int) -> Bool 
   father = @on_bench(father_id) else return false
   pairing = Cross.between(mother.genome, father.genome) else return false
 
-  first_id = stock.heirlooms.size + @shows.size * (seeds_in_a_pod + 1)
+  first_id = heirloom_count + @shows.size * (seeds_in_a_pod + 1)
   var arrivals = raise(pairing, :seed(mother.name(), father.name()), first_id, luck)
-  if stock.gift_in(@year()) is some(gift) {
+  if @stock().gift_in(@year()) is some(gift) {
     arrivals.push(Plant {
       id: first_id + seeds_in_a_pod,
       genome: gift.genome,
@@ -245,7 +253,10 @@ pub fn Garden.would_die_out(self) -> Bool {
 pub fn Garden.hold_show(edit self) {
   claim if old @season() != :choosing { identical(self, old self) }
   claim if old @season() == :choosing { @shows == old @shows + [old @entry()] }
-  claim if old @season() == :choosing { @score() == old @score() + old @entry().points() }
+  claim if old @season() == :choosing {
+    @score() == old @score() + old @entry().points(old @wish())
+  }
+
   claim if old @season() == :choosing {
     @bench == old @survivors() and @cross is none and @looks_left == looks_a_year
   }

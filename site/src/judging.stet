@@ -3,7 +3,7 @@ import icons { Icon }
 import widgets/dialog
 import ./bloom { Portrait }
 import ./game
-import ./shows { Show, last_year, rosette_points, wish_of }
+import ./shows { Show, last_year, rosette_points }
 
 // A wish can take two generations to breed for, so the judges give that much notice.
 pub view Wishes() {
@@ -22,8 +22,8 @@ pub view Wishes() {
       <li>
         <div>
           <small>"Year {year}"</small>
-          <span>{wish_of(year).label()}</span>
-          <small>{wish_of(year).tip()}</small>
+          <span>{game.wish_of(year).label()}</span>
+          <small>{game.wish_of(year).tip()}</small>
         </div>
       </li>
     }
@@ -31,26 +31,27 @@ pub view Wishes() {
 }
 
 pub view Verdict(show: Show) {
+  live wish = game.wish_of(show.year)
   live fading = show.plants.filter(plant => plant.shows_left == 1).map(plant => plant.name())
 
   <dialog.Dialog class="verdict" aria-label="The judges' verdict" on.close={game.close_verdict()}>
     <h2>"The show of year {show.year}"</h2>
-    if show.best() is some(best) {
+    if show.best(@wish) is some(best) {
       <figure>
         <Portrait plant={best}/>
-        if show.has_rosette() { <Rosette/> }
+        if show.has_rosette(@wish) { <Rosette/> }
         <figcaption><i>"‘{best.name()}’"</i>" · {best.variety()}"</figcaption>
       </figure>
     }
     <dl>
       <div><dt>"Petals on your bench"</dt><dd>"{show.petals()}"</dd></div>
       <div>
-        <dt>{wish_of(show.year).label()}</dt>
+        <dt>{@wish.label()}</dt>
         <dd>
-          if show.has_rosette() { "{rosette_points}" } else { "missed" }
+          if show.has_rosette(@wish) { "{rosette_points}" } else { "missed" }
         </dd>
       </div>
-      <div class="total"><dt>"Points this year"</dt><dd>"{show.points()}"</dd></div>
+      <div class="total"><dt>"Points this year"</dt><dd>"{show.points(@wish)}"</dd></div>
     </dl>
     if not @fading.is_empty() {
       <p class="hint">"That was the last show for {@fading.join(", ")}."</p>

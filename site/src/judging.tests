@@ -2,6 +2,7 @@ import test_tabs { BrowserTab, css, open_tab }
 import ./genome { Genome }
 import ./helpers { go_to_show, heirloom, likeness_of, load_game, raise_seedlings, seen_in }
 import ./plant { Plant }
+import ./stock { classic }
 
 with test_tabs
 
@@ -23,7 +24,7 @@ test "the judges name each wish two years ahead, in the same words that they jud
     ahead = [year, year + 1, year + 2].filter(it => it <= last_year)
     load_game(tab, [heirloom(0)], year: year)
     expect tab.texts(css(".wishes span")) == ahead.map(it => labels[it - 1])
-    expect tab.texts(css(".wishes span + small")) == ahead.map(it => wish_of(it).tip())
+    expect tab.texts(css(".wishes span + small")) == ahead.map(it => classic.wish_of(it).tip())
     raise_seedlings(tab, "Mabel", "Mabel")
     go_to_show(tab)
     expect tab.texts(css(".verdict dt"))[1] == labels[year - 1]

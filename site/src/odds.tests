@@ -1,5 +1,5 @@
-import ./shows { Year, wish_of }
-import ./stock { heirlooms }
+import ./shows { Year }
+import ./stock { classic, heirlooms }
 
 fn first_cross() -> Cross {
   Cross.between(heirlooms[0], heirlooms[1]) else panic("both are fertile")
@@ -58,9 +58,9 @@ test "the forecast agrees with counting every way that the coins can fall" (
 ) {
   set_time_limit(2m)
   seeds = List.filled_by(1024, tosses => dealt(pairing.mother, pairing.father, tosses))
-  found = forecast(pairing, wish_of(year))
+  found = forecast(pairing, classic.wish_of(year))
   expect found.rosette_percent
-    == F64(seeds.count(it => wish_of(year).is_met_by(it))) * 100.0 / 1024.0
+    == F64(seeds.count(it => classic.wish_of(year).is_met_by(it))) * 100.0 / 1024.0
   expect Hue.all.all(hue => found.hues.has(hue) == seeds.any(it => it.genome.hue() == hue))
   expect found.prospects.size == Set.of(seeds.filter_map(it => it.form())).size
   for prospect in found.prospects {

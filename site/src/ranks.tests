@@ -3,7 +3,7 @@ import random
 import ./cross { Cross }
 import ./garden { Garden }
 import ./plant { Plant }
-import ./shows { last_year, wish_of }
+import ./shows { last_year }
 
 fn promise(plant: Plant) -> Int { plant.genome.promise().petals() + plant.petals() / 2 }
 
@@ -11,7 +11,8 @@ fn appeal(garden: Garden, mother: Plant, father: Plant) -> Int {
   pairing = Cross.between(mother.genome, father.genome) else return -1
   var rng = random.new(0)
   seeds = List.filled_by(24, _ => Plant { id: 0, genome: pairing.seed(edit rng) })
-  winners = seeds.count(seed => wish_of(garden.year()).is_met_by(seed))
+  wish = garden.wish()
+  winners = seeds.count(seed => wish.is_met_by(seed))
   seeds.sum(seed => promise(seed)) + 100 * min(winners, 4)
 }
 
@@ -26,9 +27,8 @@ fn fill_bench(edit garden: Garden, keeps_carriers: Bool) {
   for id in garden.bench.map(plant => plant.id) { garden.set_aside(id) }
   showiest = garden.tray.sorted_by(plant => -plant.petals())
   carriers = showiest.filter(plant => plant.shows_left > 1).sorted_by(plant => -promise(plant))
-  var wanted: List<Plant?> = [
-    showiest.first_where(plant => wish_of(garden.year()).is_met_by(plant)),
-  ]
+  wish = garden.wish()
+  var wanted: List<Plant?> = [showiest.first_where(plant => wish.is_met_by(plant))]
   if keeps_carriers and garden.year() < last_year {
     mother = carriers.first_where(plant => plant.flower().can_bear())
     wanted += [
@@ -61,7 +61,9 @@ test "keeping two carriers usually lasts ten years, and breeds a centifolia" {
 
   // In one game the last mother dies, and none of her eight seedlings has a working center.
   expect games.count(garden => garden.shows.size == last_year) == 9
-  expect games.count(garden => garden.shows.get(last_year - 1)?.has_rosette() == true) > 5
+  expect games.count(
+    garden => garden.shows.get(last_year - 1)?.has_rosette(:form(:centifolia)) == true
+  ) > 5
 
   // The top rank also takes planning for the rosettes, which this strategy doesn't do.
   expect games.all(garden => rank_of(garden.score()) is :grower | :exhibitor | :breeder)

@@ -11,19 +11,6 @@ pub type Year = Int where 1 <= it <= last_year
 // What a plant has to be to win a year's rosette.
 pub type Wish = petals(least: Int) | form(Form) | hue(Hue, least: Int) | edge(Edge, least: Int)
 
-pub table wish_of(year: Year) -> Wish {
-  1    => :petals(40)
-  2    => :hue(:crimson, 0)
-  3    => :form(:double)
-  4    => :petals(60)
-  5    => :hue(:plum, 20)
-  6    => :form(:peony)
-  7    => :edge(:fringed, 40)
-  8    => :form(:golden_heart)
-  9    => :hue(:dusk, 40)
-  else => :form(:centifolia)
-}
-
 pub fn Wish.is_met_by(self, plant: Plant) -> Bool {
   // The judges take just what they asked for, and one plant has to be all of it.
   claim if self is :petals(least) { result == (plant.petals() >= least) }
@@ -69,36 +56,35 @@ pub data Show { key year: Year, plants: List<Plant> }
 pub fn Show.petals(self) -> Int { @plants.sum(plant => plant.petals()) }
 
 // Of the plants that meet the judges' wish, the one with the most petals gets the rosette.
-pub fn Show.winner(self) -> Plant? {
-  claim (result is none) == every plant in @plants { not wish_of(@year).is_met_by(plant) }
-  claim if result is some(plant) { @plants.has(plant) and wish_of(@year).is_met_by(plant) }
+pub fn Show.winner(self, wish: Wish) -> Plant? {
+  claim (result is none) == every plant in @plants { not wish.is_met_by(plant) }
+  claim if result is some(plant) { @plants.has(plant) and wish.is_met_by(plant) }
   claim if result is some(plant) {
     every rival in @plants {
-      if wish_of(@year).is_met_by(rival) { rival.petals() <= plant.petals() }
+      if wish.is_met_by(rival) { rival.petals() <= plant.petals() }
     }
   }
 
-  wish = wish_of(@year)
   @plants.filter(plant => wish.is_met_by(plant)).max_by(plant => plant.petals())
 }
 
-pub fn Show.has_rosette(self) -> Bool { @winner() is not none }
+pub fn Show.has_rosette(self, wish: Wish) -> Bool { @winner(wish) is not none }
 
-pub fn Show.best(self) -> Plant? {
+pub fn Show.best(self, wish: Wish) -> Plant? {
   claim (result is none) == @plants.is_empty()
-  claim if @winner() is not none { result == @winner() }
-  claim if @winner() is none and result is some(plant) {
+  claim if @winner(wish) is not none { result == @winner(wish) }
+  claim if @winner(wish) is none and result is some(plant) {
     @plants.has(plant) and every rival in @plants { rival.petals() <= plant.petals() }
   }
 
-  @winner() else @plants.max_by(plant => plant.petals())
+  @winner(wish) else @plants.max_by(plant => plant.petals())
 }
 
-pub fn Show.points(self) -> Int {
-  spec is_won = any plant in @plants { wish_of(@year).is_met_by(plant) }
+pub fn Show.points(self, wish: Wish) -> Int {
+  spec is_won = any plant in @plants { wish.is_met_by(plant) }
   claim result == @plants.sum(plant => plant.flower().petals()) + (if is_won { 150 } else { 0 })
 
-  @petals() + (if @has_rosette() { rosette_points } else { 0 })
+  @petals() + (if @has_rosette(wish) { rosette_points } else { 0 })
 }
 
 // A plant is judged on what shows, so a hidden copy can neither win a rosette nor lose one.

@@ -3,6 +3,7 @@ import ./genome { Genome }
 import ./helpers { all_flowers, true_breeding }
 import ./looks { Cut, Pigment }
 import ./reading { fits }
+import ./stock { classic }
 
 const plum_single = Plant {
   id: 0,
@@ -21,21 +22,22 @@ const ivory_eye = Plant { id: 2, genome: Genome { a: (5, 5), b: (4, 4), c: (0, 0
 test "a show pays for every petal, and once for the rosette" {
   show = Show { year: 1, plants: [plum_single, ivory_eye, Plant { ..ivory_eye, id: 3 }] }
   expect show.petals() == 5 + 44 + 44
-  expect show.points() == 243
+  expect show.points(classic.wish_of(1)) == 243
 }
 
 test "one plant has to meet the whole of a wish" {
-  expect Show { year: each(5, 7), plants: [plum_single, ivory_eye] }.points() == 49
+  year = each(5, 7)
+  expect Show { year, plants: [plum_single, ivory_eye] }.points(classic.wish_of(year)) == 49
 }
 
 test "the rosette's winner is the best in show, even beside a fuller bloom" {
-  expect Show { year: 5, plants: [ivory_eye, plum_double] }.best() == plum_double
-  expect Show { year: 10, plants: [plum_double, ivory_eye] }.best() == ivory_eye
+  expect Show { year: 5, plants: [ivory_eye, plum_double] }.best(classic.wish_of(5)) == plum_double
+  expect Show { year: 10, plants: [plum_double, ivory_eye] }.best(classic.wish_of(10)) == ivory_eye
 }
 
 test "an empty bench earns nothing" {
   show = Show { year: 1, plants: [] }
-  expect show.points() == 0 and show.best() is none
+  expect show.points(classic.wish_of(1)) == 0 and show.best(classic.wish_of(1)) is none
 }
 
 // Reads a label such as "A plum bloom with 20+ petals", and its tip, as a player would.
@@ -77,10 +79,11 @@ fn every_look(flower: Flower) -> List<Plant> {
 test "a plant wins a year's rosette exactly when it fits the judges' words" {
   set_time_limit(2m)
   year = each(1..=last_year)
-  (label, tip) = (wish_of(year).label(), wish_of(year).tip())
+  wish = classic.wish_of(year)
+  (label, tip) = (wish.label(), wish.tip())
   var winners = 0
   for plant in all_flowers().flat_map(every_look) {
-    has_won = Show { year, plants: [plant] }.has_rosette()
+    has_won = Show { year, plants: [plant] }.has_rosette(wish)
     expect has_won == seems_to_qualify(plant, label, tip)
     if has_won { winners += 1 }
   }
@@ -96,5 +99,5 @@ test "a fringed bloom takes two toothed copies, and a pointed one won't do" {
     ((Cut.smooth, Cut.smooth), 44),
   )
   entrant = Plant { ..ivory_eye, genome: Genome { ..ivory_eye.genome, cut } }
-  expect Show { year: 7, plants: [entrant] }.points() == points
+  expect Show { year: 7, plants: [entrant] }.points(classic.wish_of(7)) == points
 }

@@ -1,6 +1,20 @@
-// The plants that don't come from the gardener's own seed.
+// What a garden is stocked with: the plants that don't come from the gardener's own seed, and the
+// judges' wishes.
 import ./genome { Genome }
-import ./shows { Year }
+import ./shows { Wish, Year, last_year }
+
+pub const heirloom_count = 3
+
+pub data Gift { giver: Text, genome: Genome }
+
+// All that's the same in every game of one garden.
+pub data Stock { heirlooms: [Genome; heirloom_count], gifts: List<Gift>, wishes: [Wish; last_year] }
+
+pub fn Stock.gift_in(self, year: Year) -> Gift? { @gifts.get(year - 1) }
+
+pub fn Stock.wish_of(self, year: Year) -> Wish { @wishes[year - 1] }
+
+pub const classic = Stock { heirlooms, gifts, wishes }
 
 // The first two both hide a copy of C that reaches no ring, so crossing them makes the point of
 // the game in its first year.
@@ -9,8 +23,6 @@ pub const heirlooms = [
   Genome { a: (5, 7), b: (5, 5), c: (4, 0), pigment: (:red, :yellow), cut: (:smooth, :toothed) },
   Genome { a: (3, 7), b: (4, 6), c: (3, 2), pigment: (:yellow, :white) },
 ]
-
-pub data Gift { giver: Text, genome: Genome }
 
 // The early gifts bring new copies, and the later ones bring back those that are easily lost.
 const gifts = [
@@ -72,4 +84,15 @@ const gifts = [
   },
 ]
 
-pub fn gift_in(year: Year) -> Gift? { gifts.get(year - 1) }
+const wishes: [Wish; last_year] = [
+  :petals(40),
+  :hue(:crimson, 0),
+  :form(:double),
+  :petals(60),
+  :hue(:plum, 20),
+  :form(:peony),
+  :edge(:fringed, 40),
+  :form(:golden_heart),
+  :hue(:dusk, 40),
+  :form(:centifolia),
+]

@@ -17,7 +17,7 @@ pub view Tray() {
         disabled={game.is_opening}
         on.click={game.go_to_show()}
       >
-        "Go to the show for {game.garden.entry().points()} points"
+        "Go to the show for {game.garden.entry().points(game.wish)} points"
       </button>
     </header>
     <ul class="tray" tabindex="-1">
