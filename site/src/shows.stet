@@ -36,9 +36,13 @@ pub fn Wish.label(self) -> Text {
     :petals(least) => "Any bloom with {least}+ petals"
     :form(form) => "A {form.label}"
     :hue(hue, 0) => "Any {hue.name} bloom"
-    :hue(hue, least) => "A {hue.name} bloom with {least}+ petals"
+    :hue(hue, least) => "{article(hue.name)} {hue.name} bloom with {least}+ petals"
     :edge(edge, least) => "A {edge.name} bloom with {least}+ petals"
   }
+}
+
+fn article(word: Str) -> Str {
+  if word.starts_with("i") { "An" } else { "A" }
 }
 
 pub fn Wish.tip(self) -> Text {

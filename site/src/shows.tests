@@ -101,3 +101,8 @@ test "a fringed bloom takes two toothed copies, and a pointed one won't do" {
   entrant = Plant { ..ivory_eye, genome: Genome { ..ivory_eye.genome, cut } }
   expect Show { year: 7, plants: [entrant] }.points(classic.wish_of(7)) == points
 }
+
+test "a wish's label has the right article" {
+  expect Hue.all.map(hue => Wish.hue(hue, 20).label()).filter(label => label.starts_with("An "))
+    == ["An ivory bloom with 20+ petals", "An indigo bloom with 20+ petals"]
+}

@@ -1,0 +1,125 @@
+// Draws the stock of each numbered garden.
+//
+// A number has to give the same garden for good, so nothing here may change what's drawn, or in
+// what order. numbered.tests has a digest of them all.
+import random { Rng }
+import ./forms { Form }
+import ./genome { Genome }
+import ./looks { Cut, Edge, Hue, Pigment }
+import ./plant { Plant, lifespan }
+import ./plot { Number, Plot }
+import ./shows { Wish, Year, last_year }
+import ./signals { Reach }
+import ./stock { Gift, Stock, classic }
+
+pub fn stock_of(plot: Plot) -> Stock {
+  match plot {
+    :classic => classic
+    :numbered(number) => draw(number, 0)
+  }
+}
+
+fn draw(number: Number, attempt: Int) -> Stock {
+  var rng = random.stream(number, attempt)
+  heirlooms = [
+    draw_plant(:carrier, edit rng),
+    draw_plant(:carrier, edit rng),
+    draw_plant(:heirloom, edit rng),
+  ]
+  var gifts = List<Gift>()
+  for at, gift in classic.gifts {
+    gifts.push(Gift { giver: gift.giver, genome: draw_plant(gift_sorts[at], edit rng) })
+  }
+
+  var drawn = Stock { heirlooms, gifts, wishes: [:form(:centifolia); last_year] }
+  var kinds: List<Kind> = [:petals, :form, :form, :form, :hue, :hue, :edge]
+  kinds += [pick([:petals, :form], edit rng), pick([:hue, :edge], edit rng)]
+  rng.shuffle(edit kinds)
+  for at, kind in kinds {
+    year = Year(at + 1)
+    allowed = wishes_for(kind, year).filter(wish => {
+      not drawn.wishes[..at].any(earlier => is_repeat(wish, earlier))
+        and not is_ready_made(wish, year, drawn)
+    })
+
+    drawn.wishes[at] = pick(allowed, edit rng)
+  }
+
+  drawn
+}
+
+fn pick<T: Copy>(choices: [T], edit rng: Rng) -> T { choices[rng.below(choices.size)] }
+
+// The reaches that each sort of plant's copies are drawn from. The first two heirlooms hide C0, as
+// the first year's hint says. Later gifts bring back the copies that a centifolia needs.
+table Sort | a: [Reach]      | hidden_a: [Reach] | b: [Reach]      | hidden_b: [Reach] | hidden_c: [Reach] {
+  carrier  | [4, 5, 5, 6]    | [5, 6, 7, 7]      | [4, 4, 5]       | [4, 5, 6]         | [0]
+  heirloom | [3, 4, 5, 6]    | [6, 7, 7]         | [4, 5, 6]       | [5, 6, 7]         | [0, 1, 2, 3]
+  early    | [3, 4, 5, 6, 7] | [6, 7, 7]         | [4, 5, 6]       | [5, 6, 6, 7]      | [0, 1, 2, 3]
+  middle   | [4, 5, 6, 7]    | [7]               | [4, 5, 6, 7]    | [6, 7, 7]         | [0, 0, 1, 2]
+  late     | [6, 7, 7]       | [7]               | [4, 5, 6, 7, 7] | [7]               | [0]
+}
+
+const gift_sorts: List<Sort> = [:early, :early, :early, :middle, :middle, :middle, :late, :late]
+
+fn draw_plant(sort: Sort, edit rng: Rng) -> Genome {
+  loop {
+    genome = Genome {
+      a: (pick(sort.a, edit rng), pick(sort.hidden_a, edit rng)),
+      b: (pick(sort.b, edit rng), pick(sort.hidden_b, edit rng)),
+      c: (pick([3, 4, 4, 5, 5], edit rng), pick(sort.hidden_c, edit rng)),
+      pigment: (pick(Pigment.all, edit rng), pick(Pigment.all, edit rng)),
+      cut: (pick(Cut.all, edit rng), pick(Cut.all, edit rng)),
+    }
+
+    if 5 <= genome.flower().petals() <= 26 { return genome }
+  }
+}
+
+type Kind = petals | form | hue | edge
+
+// The judges ask for more as the years go by.
+fn wishes_for(kind: Kind, year: Year) -> List<Wish> {
+  leasts: List<Int> = if year <= 3 {
+    [0, 20]
+  } else if year <= 6 {
+    [0, 20, 40]
+  } else {
+    [20, 40, 60]
+  }
+
+  match kind {
+    :petals => {
+      counts: List<Int> = if year <= 3 { [30, 40] } else if year <= 6 { [40, 60] } else { [60, 70] }
+      counts.map(least => Wish.petals(least))
+    }
+    :form => Form.all.filter(form => is_in_season(form, year)).map(form => Wish.form(form))
+    :hue => Hue.all.flat_map(hue => leasts.map(least => Wish.hue(hue, least)))
+    :edge => Edge.all.flat_map(edge => leasts.map(least => Wish.edge(edge, least + 20)))
+  }
+}
+
+table is_in_season(form: Form, year: Int) -> Bool {
+  :centifolia                            | _     => false
+  :single or :semi_double or :green_rose | 5..=9 => false
+  :peony or :golden_heart                | 1..=3 => false
+  _                                      | _     => true
+}
+
+fn is_repeat(wish: Wish, earlier: Wish) -> Bool {
+  match (wish, earlier) {
+    (:hue(one, _), :hue(other, _)) => one == other
+    (:edge(one, _), :edge(other, _)) => one == other
+    else => wish == earlier
+  }
+}
+
+// Whether an heirloom or a gift could live to win this year's rosette.
+fn is_ready_made(wish: Wish, year: Year, drawn: Stock) -> Bool {
+  if year <= lifespan and drawn.heirlooms.any(genome => wish.is_met_by(Plant { id: 0, genome })) {
+    return true
+  }
+
+  living = drawn.gifts[max(year - lifespan, 0)..min(year, drawn.gifts.size)]
+  living.any(gift => wish.is_met_by(Plant { id: 0, genome: gift.genome }))
+}
