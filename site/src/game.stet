@@ -40,7 +40,7 @@ pub var verdict: Show? = none
 
 pub live garden = @saved.value.garden
 pub live album = if @is_opening { @earlier_album } else { @saved.value.album }
-pub live record = @saved.value.record
+pub live record = @saved.value.record_in(@garden.plot)
 pub live season = @garden.season()
 pub live year = if @season == :over { @garden.shows.size } else { @garden.year() }
 live stock = @garden.stock()
@@ -205,7 +205,7 @@ pub action start_over() {
   skip if running
 
   if @season != :over and not await confirm_restart() { return }
-  play(it => it.start_over())
+  play(it => it.start_over(it.garden.plot))
   @selected_id = none
   drop_plans()
 }

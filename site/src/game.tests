@@ -1,6 +1,7 @@
 import json
 import test_tabs { BrowserTab, css, open_blank_tab, open_tab, wait }
 import ./cross { Cross }
+import ./garden { Garden }
 import ./genome { Genome }
 import ./helpers {
   SavedGarden, heirloom, load_save, raise_seedlings, saved_journal, start_cross, store_save,
@@ -161,9 +162,11 @@ test "a saved game that's refused doesn't take the album and the best score with
   expect tab.stored_keys(:local).any(key => tab.stored(:local, key) == damaged)
 }
 
-// In year 2, with 31 points, a best score of 900 and several forms in the album.
+// In year 2, with 31 points, best scores in three gardens and several forms in the album.
 fn played_journal() -> Journal {
   var played = Journal { record: 900 }
+  played.records[27] = 700
+  played.records[999] = 2100
   expect played.sow(0, 1, 7) is not none
   played.garden.hold_show()
   expect played.album.has(:single) and played.album.size > 1
@@ -185,7 +188,7 @@ fn told_lost(tab: BrowserTab) -> Text? {
 }
 
 const unreadable_bench = `{"garden":{"bench":"x"},"record":1200}`
-const everything = "the game in hand, the best score and the album"
+const everything = "the game in hand, every best score and the album"
 
 test "the player is told of a game that couldn't be read, until a move has been saved" {
   tab = open_save(unreadable_bench)
@@ -224,6 +227,57 @@ test "a save that isn't a journal at all is said to have lost everything" {
 test "a first visit and a save that reads whole get no notice" {
   expect open_tab("/").count(css(".toast")) == 0
   expect open_save(each(json.encode(played_journal()), `{"record":5}`)).count(css(".toast")) == 0
+}
+
+const before_gardens: Str = embed "before_gardens.json"
+
+test "a save from before there were numbered gardens goes on in the classic, with no notice" {
+  tab = open_save(before_gardens)
+  expect tab.count(css(".toast")) == 0
+  expect tab.texts(css(".standing dd")) == ["4 of 10", "535"]
+  expect tab.texts(css(".bench h3")) == ["Linnet"]
+  expect tab.texts(css(".wishes .current span")) == ["Any bloom with 60+ petals"]
+  found = saved_journal(tab)
+  expect found.garden.plot == :classic and found.album.size == 3
+  expect found.record_in(:classic) == 1200 and found.records.is_empty()
+}
+
+// In year 5 of garden 27, with the best scores and the album of `played_journal`.
+fn numbered_save() -> Text {
+  held = List.filled_by(4, at => Show { year: at + 1, plants: [] })
+  in_hand = SavedGarden { plot: :numbered(27), bench: [heirloom(0)], shows: held }
+  json.encode(Journal { ..played_journal(), garden: json.decode<Garden>(json.encode(in_hand)) })
+}
+
+test "a save whose garden can't be read loses the game in hand, and nothing else" {
+  spoiled = each(`{"numbered":1000}`, `{"numbered":0}`, `{"numbered":2.5}`, "27", "null")
+  tab = open_save(numbered_save().replace(`{"numbered":27}`, spoiled))
+  expect told_lost(tab) == "the game in hand"
+  expect tab.texts(css(".standing dd")) == ["1 of 10", "0"]
+
+  start_cross(tab, "Mabel", "Albert")
+  (found, whole) = (saved_journal(tab), played_journal())
+  expect found.garden.plot == :classic
+  expect found.record == 900 and found.records == whole.records
+  expect whole.album.keys().all(form => found.album.has(form))
+}
+
+test "a spoiled best score loses only that garden's, and the game goes on" {
+  (spoiled, told) = each(
+    (`[27,"x"]`, "garden 27's best score"),
+    ("[27,null]", "garden 27's best score"),
+    ("[27]", "garden 27's best score"),
+    ("[1000,700]", "1 numbered garden's best score"),
+    ("[999,2100],7", "2 numbered gardens' best scores"),
+  )
+  tab = open_save(numbered_save().replace("[27,700]", spoiled))
+  expect told_lost(tab) == told
+  expect tab.texts(css(".standing dd"))[0] == "5 of 10"
+
+  start_cross(tab, "Mabel", "Mabel")
+  found = saved_journal(tab)
+  expect found.garden.plot == :numbered(27) and found.record == 900
+  expect found.records.keys() == [999] and found.records.values() == [2100]
 }
 
 // A save in which just the value at `path` has been replaced by nonsense.
@@ -268,7 +322,13 @@ test "damage to a save costs only the part that it's in, and the player is told 
 
     expect told_lost(tab) == match path[0] {
       "garden" => "the game in hand"
-      "record" => "the best score"
+      "record" => "the classic garden's best score"
+      "records" => match path[1..] {
+        [] => "the numbered gardens' best scores"
+        ["0", "1"] => "garden 27's best score"
+        ["1", "1"] => "garden 999's best score"
+        else => "1 numbered garden's best score"
+      }
       else => if path.size == 1 { "the album" } else { "1 pressed plant" }
     }
 
@@ -283,10 +343,14 @@ test "damage to a save costs only the part that it's in, and the player is told 
     expect tab.texts(css(".album li:not(.missing) .caption")).sorted()
       == kept.map(plant => "‘{plant.name()}’, {plant.petals()} petals").sorted()
 
-    // The best score is read back from the next game's first save.
+    // The best scores are read back from the next game's first save.
     for button in ["Start over", "Clear the bench", "Glasshouse"] { tab.click(button) }
     start_cross(tab, "Mabel", "Albert")
     expect saved_journal(tab).record == (if path[0] == "record" { 31 } else { 900 })
+    for at, (plot, score) in [(27, 700), (999, 2100)] {
+      is_lost = path == ["records"] or (path[0] == "records" and path[1] == "{at}")
+      expect saved_journal(tab).record_in(:numbered(plot)) == (if is_lost { 0 } else { score })
+    }
   }
 }
 

@@ -2,9 +2,11 @@
 import json { Json }
 import random
 import ./cross { Cross, is_child }
+import ./numbered { stock_of }
 import ./plant { Origin, Plant, lifespan }
+import ./plot { Plot }
 import ./shows { Show, Wish, Year, last_year }
-import ./stock { Stock, classic, heirloom_count }
+import ./stock { Stock, heirloom_count }
 
 pub const bench_size = 5
 pub const seeds_in_a_pod = 8
@@ -14,6 +16,7 @@ pub type Season = crossing | choosing | over
 pub type Looks = Int where 0 <= it <= looks_a_year
 
 pub type Garden {
+  pub readonly plot: Plot = :classic,
   pub readonly bench: List<Plant>,
   // Whatever is here at the show is given away.
   pub readonly tray: List<Plant> = [],
@@ -40,17 +43,17 @@ spec fn is_known_or_seedling(plant: Plant, this_year: Cross?) -> Bool {
     or (this_year is some(pairing) and is_child(plant.genome, pairing.mother, pairing.father))
 }
 
-pub fn Garden.new() -> Garden {
+pub fn Garden.new(plot: Plot = :classic) -> Garden {
+  claim result.plot == plot and result.shows.is_empty()
   claim only_seedlings_are_unknown(result)
 
-  Garden {
-    bench: List.filled_by(heirloom_count, id => Plant { id, genome: classic.heirlooms[id] }),
-  }
+  heirlooms = stock_of(plot).heirlooms
+  Garden { plot, bench: List.filled_by(heirloom_count, id => Plant { id, genome: heirlooms[id] }) }
 }
 
 pub fn Garden.year(self) -> Year { min(@shows.size + 1, last_year) }
 
-pub fn Garden.stock(self) -> Stock { classic }
+pub fn Garden.stock(self) -> Stock { stock_of(@plot) }
 
 // This year's wish.
 pub fn Garden.wish(self) -> Wish { @stock().wish_of(@year()) }
@@ -99,7 +102,7 @@ pub fn Garden.sow(edit self, mother_id: Int, father_id: Int, luck: Int) -> Bool 
       and (bearer is some(one) and one.flower().can_bear())
       and (sire is some(other) and other.flower().can_father()))
   claim if not result { identical(self, old self) }
-  claim @bench == old @bench and @shows == old @shows
+  claim @plot == old @plot and @bench == old @bench and @shows == old @shows
   claim if result and bearer is some(one) and sire is some(other) {
     @tray.size >= seeds_in_a_pod
       and every at in 0..seeds_in_a_pod { is_child(@tray[at].genome, one.genome, other.genome) }
@@ -196,7 +199,7 @@ pub fn Garden.examine(edit self, id: Int) {
   }
 
   claim reveals_only(id, old @bench, @bench) and reveals_only(id, old @tray, @tray)
-  claim @cross == old @cross and @shows == old @shows
+  claim @plot == old @plot and @cross == old @cross and @shows == old @shows
   claim if only_seedlings_are_unknown(old self) { only_seedlings_are_unknown(self) }
 
   if @looks_left == 0 { return }
@@ -251,6 +254,7 @@ pub fn Garden.would_die_out(self) -> Bool {
 }
 
 pub fn Garden.hold_show(edit self) {
+  claim @plot == old @plot
   claim if old @season() != :choosing { identical(self, old self) }
   claim if old @season() == :choosing { @shows == old @shows + [old @entry()] }
   claim if old @season() == :choosing {
@@ -269,5 +273,5 @@ pub fn Garden.hold_show(edit self) {
   }
 
   if @season() != :choosing { return }
-  self = Garden { bench: @survivors(), shows: @shows + [@entry()] }
+  self = Garden { plot: @plot, bench: @survivors(), shows: @shows + [@entry()] }
 }

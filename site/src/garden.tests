@@ -83,3 +83,14 @@ test "no two plants in a game share a name" (luck: u32) {
   expect garden.shows.size == 10
   expect Set.of(names).size == 3 + 10 * 8 + 8
 }
+
+test "a numbered garden has its own heirlooms and gifts, and is judged by its own wishes" {
+  fixed = stock_of(:numbered(27))
+  var garden = Garden(plot: :numbered(27))
+  expect garden.bench.map(plant => plant.genome) == fixed.heirlooms[..]
+  for year in 1..=3 {
+    expect garden.wish() == fixed.wishes[year - 1]
+    expect garden.sow(0, 1, year) and garden.tray[8].genome == fixed.gifts[year - 1].genome
+    garden.hold_show()
+  }
+}

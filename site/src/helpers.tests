@@ -7,6 +7,7 @@ import ./genome { Genome }
 import ./journal { Journal }
 import ./looks { Edge, Hue }
 import ./plant { Plant }
+import ./plot { Plot }
 import ./shows { Show, Year }
 import ./signals { Organ, Signal }
 import ./stock
@@ -80,13 +81,14 @@ pub fn saved_journal(tab: BrowserTab) -> Journal {
 pub fn heirloom(id: Int) -> Plant { Plant { id, genome: stock.heirlooms[id] } }
 
 // Opens a saved game in the spring of `year`, whose earlier shows all had an empty bench.
-pub fn load_game(tab: BrowserTab, bench: List<Plant>, year: Year = 1) {
+pub fn load_game(tab: BrowserTab, bench: List<Plant>, year: Year = 1, plot: Plot = :classic) {
   held = List.filled_by(year - 1, at => Show { year: at + 1, plants: [] })
-  load_save(tab, SavedGarden { bench, shows: held })
+  load_save(tab, SavedGarden { plot, bench, shows: held })
 }
 
 // A Garden's saved form, whose fields a test is free to set.
 pub data SavedGarden {
+  plot: Plot = :classic,
   bench: List<Plant>,
   tray: List<Plant> = [],
   cross: Cross? = none,

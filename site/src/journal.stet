@@ -3,32 +3,42 @@ import json { Json }
 import ./forms { Form }
 import ./garden { Garden }
 import ./plant { Plant }
+import ./plot { Number, Plot }
 
 pub data Journal {
   garden: Garden = Garden(),
-  // The best score of the games before this one.
+  // The best scores of the games before this one, in the classic garden and in the numbered ones.
   record: Int = 0,
+  records: Map<Number, Int> = Map(),
   album: Map<Form, Plant> = Map(),
 }
 
 pub Journal is Json
 
 // A part of a save that couldn't be read. If it's the whole album, its plants can't be counted.
-pub type Loss = game | record | plants(count: Int) | album
+pub type Loss =
+  | game
+  | record(Plot)
+  // Best scores whose gardens' numbers couldn't be read either.
+  | stray_records(count: Int)
+  | numbered_records
+  | all_records
+  | plants(count: Int)
+  | album
 
 pub data Reading { journal: Journal?, losses: List<Loss> }
 
-// Reads a save. If some of it can't be read, the game, the best score and each pressed plant are
+// Reads a save. If some of it can't be read, the game, each best score and each pressed plant are
 // read one by one, so that only the damaged ones are lost.
 pub fn read_save(text: Str) -> Reading {
   claim if json.try_decode<Journal>(text) is some(whole) {
     result.journal == whole and result.losses.is_empty()
   }
 
-  claim if result.journal is none { result.losses == [:game, :record, :album] }
+  claim if result.journal is none { result.losses == [:game, :all_records, :album] }
 
   if json.try_decode<Journal>(text) is some(whole) { return Reading { journal: whole, losses: [] } }
-  nothing = Reading { journal: none, losses: [:game, :record, :album] }
+  nothing = Reading { journal: none, losses: [:game, :all_records, :album] }
   doc = json.parse(text) catch _ { return nothing }
   if doc.root().value() is not :object(_) { return nothing }
 
@@ -45,9 +55,11 @@ pub fn read_save(text: Str) -> Reading {
     if read_alone(`{"record": ?}`, part) is some(it) {
       found.record = it.record
     } else {
-      losses.push(:record)
+      losses.push(:record(:classic))
     }
   }
+
+  losses += read_records(doc.at("records"), edit found.records)
 
   match doc.at("album").value() {
     :list(entries) => {
@@ -67,6 +79,29 @@ pub fn read_save(text: Str) -> Reading {
   Reading { journal: found, losses }
 }
 
+// Adds each numbered garden's best score that can be read, and returns those that can't.
+fn read_records(part: json.Node, edit records: Map<Number, Int>) -> List<Loss> {
+  if part.value() is :missing | :null { return [] }
+  :list(entries) = part.value() else return [:numbered_records]
+
+  var losses = List<Loss>(), strays = 0
+  for entry in entries {
+    number = json.try_decode<Number>(entry.item(0).json())
+    if number is some(it) and not records.has(it) {
+      if read_alone(`{"records": [?]}`, entry)?.records.get(it) is some(score) {
+        records[it] = score
+      } else {
+        losses.push(:record(:numbered(it)))
+      }
+    } else {
+      strays += 1
+    }
+  }
+
+  if strays > 0 { losses.push(:stray_records(strays)) }
+  losses
+}
+
 pub fn from_save(text: Str) -> Journal? { read_save(text).journal }
 
 // Reads a save that has nothing but this one part.
@@ -74,11 +109,15 @@ fn read_alone(frame: Str, part: json.Node) -> Journal? {
   json.try_decode<Journal>(frame.replace("?", part.json()))
 }
 
-// Names what was lost, as in "the best score and 2 pressed plants".
+// Names what was lost, as in "garden 27's best score and 2 pressed plants".
 pub fn describe(losses: [Loss]) -> Text {
   var names = losses.map(loss => match loss {
     :game => Text("the game in hand")
-    :record => "the best score"
+    :record(plot) => "{plot.name()}'s best score"
+    :stray_records(count) =>
+      count.with_noun("numbered garden's best score", "numbered gardens' best scores")
+    :numbered_records => "the numbered gardens' best scores"
+    :all_records => "every best score"
     :plants(count) => count.with_noun("pressed plant", "pressed plants")
     :album => "the album"
   })
@@ -93,7 +132,7 @@ pub fn Journal.sow(edit self, mother_id: Int, father_id: Int, luck: Int) -> List
 
   // The garden is sown with these very parents and this luck, whenever it can be.
   claim (result is not none, @garden) == sowing(old @garden, mother_id, father_id, luck)
-  claim @record == old @record
+  claim @record == old @record and identical(@records, old @records)
   claim loses_nothing(old @album, @album)
   claim if result is not none {
     every plant in @garden.tray { is_matched(plant, @album) }
@@ -134,11 +173,32 @@ fn Journal.press(edit self, plant: Plant) {
   @album[form] = plant
 }
 
-pub fn Journal.start_over(edit self) {
-  claim @record == max(old @record, old @garden.score())
-  claim identical(@album, old @album)
-  claim @garden == Garden()
+// The best score in a garden, before the game in hand.
+pub fn Journal.record_in(self, plot: Plot) -> Int {
+  match plot {
+    :classic => @record
+    :numbered(number) => @records.get(number) else 0
+  }
+}
 
-  @record = max(@record, @garden.score())
-  @garden = Garden()
+pub fn Journal.start_over(edit self, plot: Plot) {
+  // A score counts in the garden that it was made in, and in no other.
+  spec played = old @garden.plot
+  claim @record_in(played) == max(old @record_in(played), old @garden.score())
+  claim every other: Plot {
+    other == played or @record_in(other) == old @record_in(other)
+  }
+
+  claim identical(@album, old @album)
+  claim @garden == Garden(plot: plot)
+
+  score = @garden.score()
+  if score > @record_in(@garden.plot) {
+    match @garden.plot {
+      :classic => @record = score
+      :numbered(number) => @records[number] = score
+    }
+  }
+
+  @garden = Garden(plot: plot)
 }

@@ -18,3 +18,17 @@ test "the album keeps the fullest plant of a form, and leaves out gifts" {
   for plant in [small, full, small, gift] { journal.press(plant) }
   expect journal.album.values() == [full]
 }
+
+test "a game's score counts in its own garden, whichever comes next" {
+  var journal = Journal { record: 5, garden: Garden(plot: :numbered(27)) }
+  expect journal.sow(0, 1, 7) is not none
+  journal.garden.hold_show()
+  score = journal.garden.score()
+  expect score > 5
+
+  next = each(Plot.classic, :numbered(27), :numbered(28))
+  journal.start_over(next)
+  expect journal.garden.plot == next and journal.garden.score() == 0
+  expect [Plot.classic, :numbered(27), :numbered(28)].map(plot => journal.record_in(plot))
+    == [5, score, 0]
+}
