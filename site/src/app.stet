@@ -11,12 +11,15 @@ import ./garden { Garden }
 import ./glasshouse { Glasshouse }
 import ./journal { Journal }
 import ./judging { Verdict }
+import ./plan
 import ./sandbox { Sandbox }
 import ./shows { last_year }
 
 // A sowing's luck is drawn for it, by the same press.
 claim before Journal.sow(_, _, _, luck) { Random.below returned luck }
-claim before Garden.sow(_, _, _, luck) { Random.below returned luck }
+
+// The only other sowing is in the head gardener's own game, which never leaves `rehearse`.
+claim never uses Garden.sow except [Journal.sow, plan.rehearse]
 
 table Room   | label: Str {
   glasshouse | "Glasshouse"

@@ -124,19 +124,30 @@ pub fn Garden.sow(edit self, mother_id: Int, father_id: Int, luck: Int) -> Bool 
   father = @on_bench(father_id) else return false
   pairing = Cross.between(mother.genome, father.genome) else return false
 
-  first_id = heirloom_count + @shows.size * (seeds_in_a_pod + 1)
-  var arrivals = raise(pairing, :seed(mother.name(), father.name()), first_id, luck)
-  if @stock().gift_in(@year()) is some(gift) {
-    arrivals.push(Plant {
+  @tray = arrivals(@stock(), @year(), pairing, :seed(mother.name(), father.name()), luck)
+  @cross = pairing
+  true
+}
+
+// What a sowing puts in the tray.
+pub fn arrivals(
+  fixed: Stock,
+  year: Year,
+  pairing: Cross,
+  origin: Origin,
+  luck: Int,
+) -> List<Plant> {
+  first_id = heirloom_count + (year - 1) * (seeds_in_a_pod + 1)
+  var plants = raise(pairing, origin, first_id, luck)
+  if fixed.gift_in(year) is some(gift) {
+    plants.push(Plant {
       id: first_id + seeds_in_a_pod,
       genome: gift.genome,
       origin: :gift(gift.giver),
     })
   }
 
-  @cross = pairing
-  @tray = arrivals
-  true
+  plants
 }
 
 fn raise(pairing: Cross, origin: Origin, first_id: Int, luck: Int) -> List<Plant> {

@@ -3,6 +3,7 @@
 // A number has to give the same garden for good, so nothing here may change what's drawn, or in
 // what order. numbered.tests has a digest of them all.
 import random { Rng }
+import ./attempts { attempts }
 import ./forms { Form }
 import ./genome { Genome }
 import ./looks { Cut, Edge, Hue, Pigment }
@@ -15,11 +16,13 @@ import ./stock { Gift, Stock, classic }
 pub fn stock_of(plot: Plot) -> Stock {
   match plot {
     :classic => classic
-    :numbered(number) => draw(number, 0)
+    :numbered(number) =>
+      draw(number, attempts[number - 1]) else panic("each garden's draw is known to work")
   }
 }
 
-fn draw(number: Number, attempt: Int) -> Stock {
+// Gives none if it comes to a year with nothing left to wish for.
+fn draw(number: Number, attempt: Int) -> Stock? {
   var rng = random.stream(number, attempt)
   heirlooms = [
     draw_plant(:carrier, edit rng),
@@ -42,6 +45,7 @@ fn draw(number: Number, attempt: Int) -> Stock {
         and not is_ready_made(wish, year, drawn)
     })
 
+    if allowed.is_empty() { return none }
     drawn.wishes[at] = pick(allowed, edit rng)
   }
 
@@ -78,24 +82,20 @@ fn draw_plant(sort: Sort, edit rng: Rng) -> Genome {
 
 type Kind = petals | form | hue | edge
 
-// The judges ask for more as the years go by.
-fn wishes_for(kind: Kind, year: Year) -> List<Wish> {
-  leasts: List<Int> = if year <= 3 {
-    [0, 20]
-  } else if year <= 6 {
-    [0, 20, 40]
-  } else {
-    [20, 40, 60]
-  }
+// The judges ask for more petals every three years.
+table Stage | petals: [Int] | with_hue: [Int] | with_edge: [Int] {
+  first     | [30, 40]      | [0, 20]         | [20]
+  second    | [40, 60]      | [0, 20, 40]     | [20, 40]
+  third     | [60, 70]      | [20, 40, 60]    | [20, 40, 60]
+}
 
+fn wishes_for(kind: Kind, year: Year) -> List<Wish> {
+  stage = Stage.all[(year - 1) / 3]
   match kind {
-    :petals => {
-      counts: List<Int> = if year <= 3 { [30, 40] } else if year <= 6 { [40, 60] } else { [60, 70] }
-      counts.map(least => Wish.petals(least))
-    }
+    :petals => stage.petals.map(least => Wish.petals(least))
     :form => Form.all.filter(form => is_in_season(form, year)).map(form => Wish.form(form))
-    :hue => Hue.all.flat_map(hue => leasts.map(least => Wish.hue(hue, least)))
-    :edge => Edge.all.flat_map(edge => leasts.map(least => Wish.edge(edge, least + 20)))
+    :hue => Hue.all.flat_map(hue => stage.with_hue.map(least => Wish.hue(hue, least)))
+    :edge => Edge.all.flat_map(edge => stage.with_edge.map(least => Wish.edge(edge, least)))
   }
 }
 

@@ -1,3 +1,5 @@
+import codec
+import sha256
 import ./plot { last_number }
 
 fn stocks_up_to(last: Number) -> List<Stock> {
@@ -79,4 +81,28 @@ test "the first hundred gardens ask for every color and at least eight forms" {
   asked = Set.of(stocks_up_to(100).flat_map(it => it.wishes.map(subject_of)))
   expect Hue.all.all(hue => asked.has(("color", hue.name)))
   expect Form.all.count(form => asked.has(("form", form.name))) >= 8
+}
+
+fn spell_genome(it: Genome) -> Text {
+  "{it.a.0}{it.a.1} {it.b.0}{it.b.1} {it.c.0}{it.c.1} {it.pigment.0.name}+{it.pigment.1.name} {it.cut.0.name}+{it.cut.1.name}"
+}
+
+fn spell_wish(wish: Wish) -> Text {
+  match wish {
+    :hue(_, least) | :edge(_, least) => "{subject_of(wish).1} {least}"
+    else => subject_of(wish).1
+  }
+}
+
+// Players share these numbers. If this fails, undo whatever changed a garden, and leave the digest.
+test "every number gives the garden that it always has" {
+  var lines = List<Text>()
+  for drawn in stocks_up_to(last_number) {
+    lines += drawn.heirlooms.map(spell_genome)
+    lines += drawn.gifts.map(gift => "{gift.giver} {spell_genome(gift.genome)}")
+    lines += drawn.wishes.map(spell_wish)
+  }
+
+  expect codec.hex(sha256.sha256(lines.join("\n")))
+    == "a3a48d1fcdeabb6014352cf89a1044c8cd03e3ae43a35bd2610bf33cea417607"
 }

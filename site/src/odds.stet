@@ -24,8 +24,17 @@ pub fn forecast(pairing: Cross, wish: Wish) -> Forecast {
       .filter_map(form => prospect(seeds, form))
       .sorted_by(it => it.fullest.petals()),
     hues: Hue.all.filter(hue => seeds.any(seed => seed.genome.hue() == hue)),
-    rosette_percent: 100.0 * F64(seeds.count(seed => wish.is_met_by(seed))) / F64(seeds.size),
+    rosette_percent: percent_meeting(wish, seeds),
   }
+}
+
+// The chance that one seed meets a wish, as the forecast gives it.
+pub fn rosette_percent(pairing: Cross, wish: Wish) -> F64 {
+  percent_meeting(wish, possible_seeds(pairing))
+}
+
+fn percent_meeting(wish: Wish, seeds: [Plant]) -> F64 {
+  100.0 * F64(seeds.count(seed => wish.is_met_by(seed))) / F64(seeds.size)
 }
 
 fn prospect(seeds: [Plant], form: Form) -> Prospect? {
@@ -48,7 +57,7 @@ fn possible_seeds(pairing: Cross) -> List<Plant> {
   genomes.map(it => Plant { id: 0, genome: it })
 }
 
-fn pairs<T: Copy>(mother: (T, T), father: (T, T)) -> List<(T, T)> {
+pub fn pairs<T: Copy>(mother: (T, T), father: (T, T)) -> List<(T, T)> {
   [(mother.0, father.0), (mother.0, father.1), (mother.1, father.0), (mother.1, father.1)]
 }
 

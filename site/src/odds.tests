@@ -30,7 +30,7 @@ test "some secrets follow from the parents alone" {
 }
 
 // Deals by ten coin tosses, which are the bits of `tosses`.
-fn dealt(mother: Genome, father: Genome, tosses: Int) -> Plant {
+pub fn dealt(mother: Genome, father: Genome, tosses: Int) -> Plant {
   Plant {
     id: 0,
     genome: Genome {
