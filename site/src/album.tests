@@ -24,7 +24,7 @@ test "new forms are announced once they've opened, and stay in the album after a
   expect tab.has_text(css(".toast"), "New in your album: single, semi-double, green eye")
 
   tab.click("Start over")
-  tab.click("Clear the bench")
+  tab.click("This garden again")
   tab.click("Album")
   expect tab.is_visible("3 of 12 forms raised")
   expect tab.texts(css(".album li:not(.missing) h3")) == ["single", "semi-double", "green eye"]

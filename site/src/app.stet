@@ -12,6 +12,7 @@ import ./glasshouse { Glasshouse }
 import ./journal { Journal }
 import ./judging { Verdict }
 import ./plan
+import ./restart { Restart }
 import ./sandbox { Sandbox }
 import ./shows { last_year }
 
@@ -44,6 +45,7 @@ view Page() {
       >
         view label(item) { {item.label} }
       </tabs.Tabs>
+      <p class="plot">{game.garden.plot.title()}</p>
       <dl class="standing">
         <div><dt>"Year"</dt><dd>"{game.year} of {last_year}"</dd></div>
         <div><dt>"Points"</dt><dd>{game.garden.score().with_commas()}</dd></div>
@@ -52,7 +54,7 @@ view Page() {
         class="ghost icon"
         aria-label="Start over"
         data-tip="Start over"
-        on.click={game.start_over()}
+        on.click={game.offer_gardens()}
       >
         <Icon name={icons.rotate_ccw}/>
       </button>
@@ -68,6 +70,7 @@ view Page() {
       </tabs.Panel>
     </main>
     if game.verdict is some(show) { <Verdict show={show}/> }
+    if game.is_offering_gardens { <Restart/> }
     <dialog.ConfirmDialog/>
     <toasts.ToastList/>
     <tooltips.Tooltips/>

@@ -26,7 +26,7 @@ pub view Ending() {
       if next_rank(@score) is some(rank) { "“{rank.title}” starts at {rank.least.with_commas()}. " }
       if game.record > 0 { "Your best before this was {game.record.with_commas()}." }
     </p>
-    <button class="primary" on.click={game.start_over()}>"Start a new line"</button>
+    <button class="primary" on.click={game.offer_gardens()}>"Start a new line"</button>
   </section>
 }
 

@@ -1,5 +1,11 @@
+import json
 import test_tabs { BrowserTab, css, open_tab }
-import ./helpers { go_to_show, raise_seedlings }
+import ./garden { Garden }
+import ./genome { Genome }
+import ./helpers { SavedGarden, go_to_show, raise_seedlings, saved_journal, start_garden }
+import ./journal { Journal }
+import ./plant { Plant }
+import ./shows { Show }
 
 with test_tabs
 
@@ -27,6 +33,7 @@ test "a game of ten years ends with the sum of its shows, which becomes the scor
   expect tab.texts(css(".parade h3")) == shown
 
   tab.click("Start a new line")
+  tab.click("This garden again")
   raise_seedlings(tab, "Mabel", "Albert")
   clear_bench(tab)
   go_to_show(tab)
@@ -36,4 +43,46 @@ test "a game of ten years ends with the sum of its shows, which becomes the scor
   expect tab.texts(css(".standing dd")) == ["1 of 10", "0"]
   expect tab.is_visible("0 points and 0 rosettes") and tab.is_visible("Weekend potterer")
   expect tab.is_visible("“Keen grower” starts at 1,200. Your best before this was {total}.")
+}
+
+// Stands in for a game that has ended with this score, in the garden that the tab is in.
+fn end_with(tab: BrowserTab, score: Int) {
+  played = saved_journal(tab)
+
+  // This has five petals, and wins no rosette in these gardens' first year.
+  plain = Plant { id: 0, genome: Genome { a: (5, 5), b: (4, 4), c: (5, 5) } }
+  shows: List<Show> = [Show { year: 1, plants: List.filled(score / 5, plain) }]
+  garden =
+    json.decode<Garden>(json.encode(SavedGarden { plot: played.garden.plot, bench: [], shows }))
+  tab.store(:local, "journal", json.encode(Journal { ..played, garden }))
+  expect tab.texts(css(".result"))[0].starts_with("{score} points")
+}
+
+fn earlier_best(tab: BrowserTab) -> Text? {
+  Text(try tab.texts(css(".ending > .hint"))[1].cut_text("Your best before this was ").1)
+}
+
+test "each garden has its own score to beat, and they share the album" {
+  set_time_limit(2m)
+  tab = open_tab("/")
+  tab.store(:local, "journal", `{"record":1200}`)
+  start_garden(tab, "27")
+  var forms = Set<Text>()
+  for (score, best, next) in [
+    (900, none, "This garden again"),
+    (700, some("900."), "This garden again"),
+    (100, some("900."), "The classic"),
+    (800, some("1,200."), "This garden again"),
+  ] {
+    raise_seedlings(tab, "Mabel", "Ivy")
+    for seedling in saved_journal(tab).garden.tray[..8] { forms.add(seedling.form()?.name else "") }
+    end_with(tab, score)
+    expect earlier_best(tab) == best.map(it => Text(it))
+    tab.click("Start a new line")
+    expect not tab.has_text(css("dialog"), "You'll lose")
+    tab.click(next)
+  }
+
+  tab.click("Album")
+  expect tab.is_visible("{forms.size} of 12 forms raised")
 }

@@ -8,6 +8,7 @@ import ./forms { Form }
 import ./garden { bench_size }
 import ./journal { Journal, Loss }
 import ./plant { Plant }
+import ./plot { Plot }
 import ./shows { Show, Wish, Year }
 import ./signals { Reach, ring_count }
 
@@ -37,6 +38,9 @@ var discoveries: List<Form> = []
 
 // The show that has just been held, until the gardener has read its result.
 pub var verdict: Show? = none
+
+// Whether the gardener is being asked which garden to start over in.
+pub var is_offering_gardens = false
 
 pub live garden = @saved.value.garden
 pub live album = if @is_opening { @earlier_album } else { @saved.value.album }
@@ -201,32 +205,27 @@ pub fn close_verdict() {
   Window.scroll_into_view("top")
 }
 
-pub action start_over() {
-  skip if running
+pub fn offer_gardens() { @is_offering_gardens = true }
 
-  if @season != :over and not await confirm_restart() { return }
-  play(it => it.start_over(it.garden.plot))
+pub fn withdraw_gardens() { @is_offering_gardens = false }
+
+pub fn start_over(plot: Plot) {
+  play(it => it.start_over(plot))
   @selected_id = none
   drop_plans()
 }
 
-fn confirm_restart() -> Bool {
-  await dialog.confirm(
-    "Start over?",
-    detail: "You'll lose these plants, and go back to year 1.",
-    accept: "Clear the bench",
-    decline: "Keep playing",
-    is_destructive: true,
-  )
+pub fn start_surprise() {
+  start_over(@garden.plot.surprise(Random.below(@garden.plot.surprise_count())))
 }
 
 // Forgets whatever was half done, since the garden that it was meant for has changed.
 fn drop_plans() {
   (@mother_id, @father_id, @verdict) = (none, none, none)
   close_sheet()
+  withdraw_gardens()
   skip_opening()
 
   // Stopping an action withdraws the question that it's asking.
   go_to_show.stop()
-  start_over.stop()
 }

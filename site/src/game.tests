@@ -35,7 +35,7 @@ test "the same cross gives new seeds in each year, in each game, and after a rel
     tab.click("On to year 2")
     pods.push(seeds_sown(tab))
     tab.click("Start over")
-    tab.click("Clear the bench")
+    tab.click("This garden again")
     if game >= 3 { tab.reload() }
   }
 
@@ -49,7 +49,7 @@ test "starting over asks first, even while the buds are opening" {
   tab.click("Keep playing")
   expect tab.count(css(".tray li")) == 9
   tab.click("Start over")
-  tab.click("Clear the bench")
+  tab.click("This garden again")
   expect tab.count(css(".tray li, .bud")) == 0 and tab.is_visible("Choose a mother and a father")
 }
 
@@ -85,17 +85,17 @@ test "an old offer to start over can't clear what has since been bred in another
   one = open_tab("/")
   other = open_tab("/")
   other.click("Start over")
-  expect other.is_visible("Clear the bench")
+  expect other.is_visible("This garden again")
 
   raise_seedlings(one, "Mabel", "Albert")
   helpers.go_to_show(one)
   wait(1s)
-  expect not other.is_visible("Clear the bench")
+  expect not other.is_visible("This garden again")
   expect other.texts(css(".standing dd")) == ["2 of 10", "31"]
 
   // It can still be asked for afresh.
   other.click("Start over")
-  other.click("Clear the bench")
+  other.click("This garden again")
   expect one.texts(css(".standing dd")) == ["1 of 10", "0"]
 }
 
@@ -146,7 +146,7 @@ test "a saved game that's refused doesn't take the album and the best score with
   helpers.go_to_show(tab)
   tab.click("On to year 2")
   tab.click("Start over")
-  tab.click("Clear the bench")
+  tab.click("This garden again")
   text = tab.stored(:local, "journal") else panic("the game is saved")
   damaged = text.replace(`"looks_left":3`, `"looks_left":4`)
   expect damaged != text
@@ -344,7 +344,7 @@ test "damage to a save costs only the part that it's in, and the player is told 
       == kept.map(plant => "‘{plant.name()}’, {plant.petals()} petals").sorted()
 
     // The best scores are read back from the next game's first save.
-    for button in ["Start over", "Clear the bench", "Glasshouse"] { tab.click(button) }
+    for button in ["Start over", "This garden again", "Glasshouse"] { tab.click(button) }
     start_cross(tab, "Mabel", "Albert")
     expect saved_journal(tab).record == (if path[0] == "record" { 31 } else { 900 })
     for at, (plot, score) in [(27, 700), (999, 2100)] {
@@ -389,7 +389,7 @@ test "whatever is pressed, the notice goes just when the damaged save has been r
     tab.reload()
     tab.set_storage_full(is_full)
     tab.click(button)
-    if button == "Start over" { tab.click("Clear the bench") }
+    if button == "Start over" { tab.click("This garden again") }
     is_saved = tab.stored(:local, "journal") != damaged
     expect (told_lost(tab) is none) == is_saved
     if is_saved { saves += 1 }
@@ -401,7 +401,7 @@ test "whatever is pressed, the notice goes just when the damaged save has been r
 test "the notice follows what another tab does to the save" {
   one = open_save(unreadable_bench)
   other = open_tab("/")
-  for button in ["Start over", "Clear the bench"] { other.click(button) }
+  for button in ["Start over", "This garden again"] { other.click(button) }
   expect told_lost(one) is none
   one.store(:local, "journal", "not json")
   expect told_lost(one) == everything
@@ -421,7 +421,7 @@ test "a move that runs into damage that its tab hadn't heard of tells of it" {
 test "starting over ends the notice for good, and keeps a copy of the damaged save" {
   damaged = each("not json", unreadable_bench)
   tab = open_save(damaged)
-  for button in ["Start over", "Clear the bench"] { tab.click(button) }
+  for button in ["Start over", "This garden again"] { tab.click(button) }
   tab.reload()
   expect told_lost(tab) is none and tab.stored(:local, "journal.unread") == damaged
   expect saved_journal(tab).record == (if damaged == unreadable_bench { 1200 } else { 0 })

@@ -107,6 +107,12 @@ pub fn load_save(tab: BrowserTab, garden: SavedGarden) {
   tab.reload()
 }
 
+pub fn start_garden(tab: BrowserTab, number: Str) {
+  tab.click("Start over")
+  tab.type("Garden number", number)
+  tab.click("Start that garden")
+}
+
 pub fn start_cross(tab: BrowserTab, mother: Str, father: Str) {
   tab.click("{mother} as mother")
   tab.click("{father} as father")
