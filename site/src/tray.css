@@ -3,7 +3,7 @@
   display: grid;
   grid-template-columns: repeat(auto-fill, minmax(9.2rem, 1fr));
   gap: 0.5rem;
-  margin: 0.8rem 0 0;
+  margin: 0.5rem 0 0;
   padding: 0;
   outline: none;
   list-style: none;
@@ -12,6 +12,9 @@
 
 li { position: relative; display: flex; flex-direction: column; margin: 0; padding: 0.5rem 0.25rem; border-radius: 10px; background: #0003; }
 .tag { position: absolute; top: 0.4rem; left: 0.4rem; z-index: 2; padding-inline: 0.4rem; border-radius: 3px; background: var(--cream); color: var(--ink); font-size: 0.72rem; rotate: -6deg; }
+.wanted { display: flex; gap: 0.4rem; margin-top: 0.4rem; color: var(--faint); font-size: 0.8rem; }
+.wanted :global(svg) { flex: none; margin-top: 0.15rem; color: var(--gold); }
+.wanted strong { color: var(--gold); font-weight: 500; }
 .dying-out { color: var(--alarm); }
 .looks { display: flex; gap: 0.3rem; align-items: center; color: var(--faint); font-size: 0.875rem; }
 

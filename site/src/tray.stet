@@ -20,6 +20,15 @@ pub view Tray() {
         "Go to the show for {game.garden.entry().points(game.wish)} points"
       </button>
     </header>
+    // The wishes and the page's header scroll out of sight above the tray.
+    <p class="wanted">
+      <Icon name={icons.award}/>
+      <span>
+        "{game.garden.plot.title()}, year {game.year}: "
+        <strong>"{game.wish.label()}."</strong>
+        " {game.wish.tip()}"
+      </span>
+    </p>
     <ul class="tray" tabindex="-1">
       for plant in game.garden.tray { <Seedling plant={plant}/> }
     </ul>

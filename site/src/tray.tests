@@ -1,5 +1,6 @@
-import test_tabs { css, open_tab }
-import ./helpers { go_to_show, raise_seedlings, saved_journal, start_cross }
+import test_tabs { css, open_tab, wait }
+import ./helpers { go_to_show, heirloom, load_game, raise_seedlings, saved_journal, start_cross }
+import ./plant { Plant }
 
 with test_tabs
 
@@ -73,4 +74,23 @@ test "while the buds are shut, no room can tell one pod from another" {
     expect tabs[0].screen() == tabs[1].screen()
     expect tabs[0].count(css("*")) == tabs[1].count(css("*"))
   }
+}
+
+test "at 1280 by 800, this year's wish is in sight from the tray, however full that is" {
+  set_time_limit(2m)
+  tab = open_tab("/")
+  tab.set_reduced_motion(true)
+  tab.resize(1280, 800)
+  load_game(tab, List.filled_by(5, id => Plant { ..heirloom(0), id }), year: 8, plot: :numbered(27))
+  raise_seedlings(tab, "Mabel", "Albert")
+  for name in tab.texts(css(".bench h3"))[..each(0, 5)] { tab.click("Set {name} aside") }
+  expect tab.texts(css(".wanted")) == [
+    "Garden 27, year 8: A golden heart. Four or more rings of petals, and pollen stalks at the center.",
+  ]
+
+  tab.scroll_by(css(".tray li:last-child"), 0.0, 2000.0)
+  wait(1s)
+  (wishes, wanted) = (tab.bounding_box(css(".wishes")), tab.bounding_box(css(".wanted")))
+  expect wishes.y + wishes.height < 0.0
+  expect wanted.y >= 0.0 and wanted.y + wanted.height <= 800.0
 }
