@@ -64,7 +64,7 @@ fn hidden_copies(hunches: [Hunch]) -> Text {
   }
 }
 
-fn describe(origin: Origin) -> Text {
+pub fn describe(origin: Origin) -> Text {
   match origin {
     :heirloom => "Came with the glasshouse"
     :gift(giver) => "A gift from {giver}"

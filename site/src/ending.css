@@ -7,3 +7,4 @@ h2 { color: var(--gold); font-size: clamp(1.9rem, 5vw, 2.8rem); font-style: ital
 .parade h3 { font-size: 1.1rem; }
 .parade p { display: flex; gap: 0.2rem; justify-content: center; align-items: center; }
 .parade .won { color: var(--gold); }
+.next { display: flex; flex-wrap: wrap; gap: 0.5rem; justify-content: center; }

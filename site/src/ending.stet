@@ -2,12 +2,22 @@
 import icons { Icon }
 import ./bloom { Portrait }
 import ./game
+import ./plan_book { PlanBook }
 import ./ranks { next_rank, rank_of }
 import ./shows { last_year }
 
 pub view Ending() {
+  var is_plan_open = false
   live score = game.garden.score()
   live rosettes = game.garden.shows.count(show => show.has_rosette(game.wish_of(show.year)))
+
+  action toggle_plan() {
+    restart if running
+
+    @is_plan_open = not @is_plan_open
+    await next_draw()
+    if @is_plan_open { Window.scroll_into_view("plan") }
+  }
 
   <section class="ending">
     <p class="hint">
@@ -26,8 +36,14 @@ pub view Ending() {
       if next_rank(@score) is some(rank) { "“{rank.title}” starts at {rank.least.with_commas()}. " }
       if game.record > 0 { "Your best before this was {game.record.with_commas()}." }
     </p>
-    <button class="primary" on.click={game.offer_gardens()}>"Start a new line"</button>
+    <div class="next">
+      <button aria-expanded={@is_plan_open} on.click={toggle_plan()}>
+        "The head gardener's plan"
+      </button>
+      <button class="primary" on.click={game.offer_gardens()}>"Start a new line"</button>
+    </div>
   </section>
+  if @is_plan_open { <PlanBook plot={game.garden.plot}/> }
 }
 
 view Parade() {
