@@ -2,6 +2,7 @@ import ./flower { Flower }
 import ./genome { Genome }
 import ./helpers { all_flowers, true_breeding }
 import ./looks { Cut, Pigment }
+import ./numbered { stock_of }
 import ./reading { fits }
 import ./stock { classic }
 
@@ -76,19 +77,25 @@ fn every_look(flower: Flower) -> List<Plant> {
   plants
 }
 
-test "a plant wins a year's rosette exactly when it fits the judges' words" {
-  set_time_limit(2m)
-  year = each(1..=last_year)
-  wish = classic.wish_of(year)
-  (label, tip) = (wish.label(), wish.tip())
-  var winners = 0
-  for plant in all_flowers().flat_map(every_look) {
-    has_won = Show { year, plants: [plant] }.has_rosette(wish)
-    expect has_won == seems_to_qualify(plant, label, tip)
-    if has_won { winners += 1 }
-  }
+fn every_wish() -> List<Wish> {
+  stocks = [classic].list() + List.filled_by(999, at => stock_of(:numbered(at + 1)))
+  Set.of(stocks.flat_map(it => it.wishes.list())).keys()
+}
 
-  expect winners > 0
+test "in any garden, a plant wins a rosette exactly when it fits the judges' words" {
+  set_time_limit(5m)
+  plants = all_flowers().flat_map(every_look)
+  for wish in every_wish() {
+    (label, tip) = (wish.label(), wish.tip())
+    var winners = 0
+    for plant in plants {
+      has_won = Show { year: 1, plants: [plant] }.has_rosette(wish)
+      expect has_won == seems_to_qualify(plant, label, tip)
+      if has_won { winners += 1 }
+    }
+
+    expect winners > 0
+  }
 }
 
 test "a fringed bloom takes two toothed copies, and a pointed one won't do" {
