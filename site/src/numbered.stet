@@ -35,8 +35,8 @@ fn draw(number: Number, attempt: Int) -> Stock? {
   }
 
   var drawn = Stock { heirlooms, gifts, wishes: [:form(:centifolia); last_year] }
-  var kinds: List<Kind> = [:petals, :form, :form, :form, :hue, :hue, :edge]
-  kinds += [pick([:petals, :form], edit rng), pick([:hue, :edge], edit rng)]
+  var kinds: List<Kind> = [:petals, :form, :form, :form, :hue, :hue, :hue, :edge]
+  kinds.push(pick(Kind.all, edit rng))
   rng.shuffle(edit kinds)
   for at, kind in kinds {
     year = Year(at + 1)
@@ -56,12 +56,12 @@ fn pick<T: Copy>(choices: [T], edit rng: Rng) -> T { choices[rng.below(choices.s
 
 // The reaches that each sort of plant's copies are drawn from. The first two heirlooms hide C0, as
 // the first year's hint says. Later gifts bring back the copies that a centifolia needs.
-table Sort | a: [Reach]      | hidden_a: [Reach] | b: [Reach]      | hidden_b: [Reach] | hidden_c: [Reach] {
-  carrier  | [4, 5, 5, 6]    | [5, 6, 7, 7]      | [4, 4, 5]       | [4, 5, 6]         | [0]
-  heirloom | [3, 4, 5, 6]    | [6, 7, 7]         | [4, 5, 6]       | [5, 6, 7]         | [0, 1, 2, 3]
-  early    | [3, 4, 5, 6, 7] | [6, 7, 7]         | [4, 5, 6]       | [5, 6, 6, 7]      | [0, 1, 2, 3]
-  middle   | [4, 5, 6, 7]    | [7]               | [4, 5, 6, 7]    | [6, 7, 7]         | [0, 0, 1, 2]
-  late     | [6, 7, 7]       | [7]               | [4, 5, 6, 7, 7] | [7]               | [0]
+table Sort | a: [Reach]   | hidden_a: [Reach] | b: [Reach]      | hidden_b: [Reach] | hidden_c: [Reach] {
+  carrier  | [4, 5, 5]    | [5, 5, 6, 7]      | [4, 4, 5]       | [4, 5, 5]         | [0]
+  heirloom | [3, 4, 5]    | [5, 6, 7]         | [4, 5, 6]       | [5, 6]            | [1, 2, 3]
+  early    | [3, 4, 5, 6] | [5, 6, 7]         | [4, 5, 6]       | [5, 6, 6]         | [2, 3, 3]
+  middle   | [4, 5, 6, 7] | [6, 7, 7]         | [4, 5, 6]       | [6, 6, 7]         | [0, 1, 2]
+  late     | [6, 7, 7]    | [7]               | [4, 5, 6, 7, 7] | [7]               | [0]
 }
 
 const gift_sorts: List<Sort> = [:early, :early, :early, :middle, :middle, :middle, :late, :late]
@@ -106,8 +106,10 @@ table is_in_season(form: Form, year: Int) -> Bool {
   _                                      | _     => true
 }
 
+// A wish for petals alone has to ask for more than the last did.
 fn is_repeat(wish: Wish, earlier: Wish) -> Bool {
   match (wish, earlier) {
+    (:petals(least), :petals(fewer)) => least <= fewer
     (:hue(one, _), :hue(other, _)) => one == other
     (:edge(one, _), :edge(other, _)) => one == other
     else => wish == earlier

@@ -104,5 +104,5 @@ test "every number gives the garden that it always has" {
   }
 
   expect codec.hex(sha256.sha256(lines.join("\n")))
-    == "a3a48d1fcdeabb6014352cf89a1044c8cd03e3ae43a35bd2610bf33cea417607"
+    == "7607460e35ebf5177c508c630a17d7c2a43d71c3b54fe02655ab935cb414d6c4"
 }

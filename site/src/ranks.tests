@@ -3,6 +3,7 @@ import random
 import ./cross { Cross }
 import ./garden { Garden }
 import ./plant { Plant }
+import ./plot { Plot }
 import ./shows { last_year }
 
 fn promise(plant: Plant) -> Int { plant.genome.promise().petals() + plant.petals() / 2 }
@@ -40,8 +41,8 @@ fn fill_bench(edit garden: Garden, keeps_carriers: Bool) {
   for plant in wanted.filter_map(it => it) + showiest { _ = garden.keep(plant.id) }
 }
 
-fn play(game: Int, keeps_carriers: Bool) -> Garden {
-  var garden = Garden()
+fn play(game: Int, keeps_carriers: Bool, plot: Plot = :classic) -> Garden {
+  var garden = Garden(plot: plot)
   while garden.season() == :crossing {
     sow_best(edit garden, game * 100 + garden.year())
     fill_bench(edit garden, keeps_carriers)
@@ -67,6 +68,29 @@ test "keeping two carriers usually lasts ten years, and breeds a centifolia" {
 
   // The top rank also takes planning for the rosettes, which this strategy doesn't do.
   expect games.all(garden => rank_of(garden.score()) is :grower | :exhibitor | :breeder)
+}
+
+// The lowest, the quartiles and the highest.
+fn spread(scores: [Int]) -> List<Int> {
+  in_order = scores.sorted()
+  List.filled_by(5, quarter => in_order[quarter * (scores.size - 1) / 4])
+}
+
+fn rosettes(garden: Garden) -> Int {
+  fixed = garden.stock()
+  garden.shows.count(show => show.has_rosette(fixed.wish_of(show.year)))
+}
+
+test "the gardens are as hard as README.md says" {
+  set_time_limit(10m)
+  classic = List.filled_by(1000, game => play(game, true))
+  numbered = List.filled_by(1000, game => play(game, true, plot: :numbered(game / 10 + 1)))
+  expect spread(classic.map(it => it.score())) == [1634, 2633, 2854, 3041, 3718]
+  expect classic.sum(rosettes) == 3919
+  expect spread(numbered.map(it => it.score())) == [1930, 2899, 3168, 3388, 4103]
+  expect numbered.sum(rosettes) == 5170
+  averages = numbered.chunks(10).map(games => games.sum(it => it.score()) / 10)
+  expect spread(averages) == [2477, 2946, 3149, 3310, 3593]
 }
 
 test "a rank starts exactly at its score" {

@@ -85,7 +85,7 @@ test "at 1280 by 800, this year's wish is in sight from the tray, however full t
   raise_seedlings(tab, "Mabel", "Albert")
   for name in tab.texts(css(".bench h3"))[..each(0, 5)] { tab.click("Set {name} aside") }
   expect tab.texts(css(".wanted")) == [
-    "Garden 27, year 8: A golden heart. Four or more rings of petals, and pollen stalks at the center.",
+    "Garden 27, year 8: A double. Three rings of petals, sepals at the rim and nowhere else, and fully fertile.",
   ]
 
   tab.scroll_by(css(".tray li:last-child"), 0.0, 2000.0)
