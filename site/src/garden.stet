@@ -33,7 +33,7 @@ pub Garden is Json
 
 // Only this year's seedlings are unknown, which the odds of what they hide rely on. Every move
 // keeps this true. It isn't a claim on Garden, since that would change which saves can be read.
-spec fn only_seedlings_are_unknown(garden: Garden) -> Bool {
+pub spec fn only_seedlings_are_unknown(garden: Garden) -> Bool {
   (every plant in garden.bench { is_known_or_seedling(plant, garden.cross) })
     and every plant in garden.tray { is_known_or_seedling(plant, garden.cross) }
 }
@@ -56,11 +56,16 @@ pub fn Garden.year(self) -> Year { min(@shows.size + 1, last_year) }
 pub fn Garden.stock(self) -> Stock { stock_of(@plot) }
 
 // This year's wish.
-pub fn Garden.wish(self) -> Wish { @stock().wish_of(@year()) }
+pub fn Garden.wish(self) -> Wish {
+  claim if @shows.size < last_year { result == stock_of(@plot).wishes[@shows.size] }
 
-pub fn Garden.score(self) -> Int {
-  fixed = @stock()
-  @shows.sum(show => show.points(fixed.wish_of(show.year)))
+  @stock().wish_of(@year())
+}
+
+pub fn Garden.score(self) -> Int { points_of(@shows, @stock()) }
+
+fn points_of(shows: [Show], fixed: Stock) -> Int {
+  shows.sum(show => show.points(fixed.wish_of(show.year)))
 }
 
 pub fn Garden.season(self) -> Season {
@@ -268,8 +273,11 @@ pub fn Garden.hold_show(edit self) {
   claim @plot == old @plot
   claim if old @season() != :choosing { identical(self, old self) }
   claim if old @season() == :choosing { @shows == old @shows + [old @entry()] }
-  claim if old @season() == :choosing {
-    @score() == old @score() + old @entry().points(old @wish())
+  claim if old @season() == :choosing
+      and (old self).wish() returns wish
+      and (old self).score() returns earlier
+      and @score() returns later {
+    later == earlier + old @entry().points(wish)
   }
 
   claim if old @season() == :choosing {

@@ -20,6 +20,14 @@ test "a winner's cross needs a chance of 1 in 8" {
   expect first_year(ivy, ivy) is none
 }
 
+test "a plan's total is what a garden scores for its moves" {
+  plot = each(Plot.classic, :numbered(1), :numbered(27), :numbered(999))
+  moves = planner.moves_for(plot)
+  var garden = Garden(plot: plot)
+  for move in moves { expect play_year(edit garden, move) is not none }
+  expect garden.season() == :over and rehearse(plot, moves)?.total == garden.score()
+}
+
 test "moves that break a rule, miss a rosette or score too little make no plan" {
   moves = planner.moves_for(:classic)
   expect rehearse(:classic, moves) is not none
