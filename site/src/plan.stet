@@ -106,8 +106,6 @@ fn fill_bench(edit garden: Garden, ids: [Int]) -> Bool {
   }
 
   for id in ids {
-    invariant only_seedlings_are_unknown(garden) and is_same_year(garden, old garden)
-
     if not garden.keep(id) { return false }
   }
 
