@@ -17,6 +17,9 @@ pub data Forecast { prospects: List<Prospect>, hues: List<Hue>, rosette_percent:
 // A bolder copy that a plant may be carrying. At 100 percent it's certain.
 pub data Hunch { signal: Signal, reach: Reach, percent: Int }
 
+// The fewest and the most petals that a plant's hidden copies could make, if they showed.
+pub data Promise { least: Int, most: Int }
+
 pub fn forecast(pairing: Cross, wish: Wish) -> Forecast {
   seeds = possible_seeds(pairing)
   Forecast {
@@ -161,4 +164,36 @@ pub proof fn only_the_lens_tells(pairing: Cross, one: Plant, other: Plant, signa
   claim hunches(one, signal, pairing) == hunches(other, signal, pairing)
   claim is_in_doubt(one, pairing) == is_in_doubt(other, pairing)
   claim known_promise(one, pairing) == known_promise(other, pairing)
+}
+
+// What a plant promises, as far as the gardener can tell. A sterile one can pass nothing on.
+pub fn promise_of(subject: Plant, this_year: Cross?) -> Promise? {
+  if subject.flower().is_sterile() { return none }
+
+  // The plainer of each pair make the poorest flower that it could hide, and the bolder the
+  // fullest.
+  extremes = Genome {
+    a: carried_range(subject, :a, this_year),
+    b: carried_range(subject, :b, this_year),
+    c: carried_range(subject, :c, this_year),
+  }
+
+  Promise { least: extremes.flower().petals(), most: extremes.promise().petals() }
+}
+
+// The shortest and the longest copy that a plant could be carrying, for all the gardener knows.
+fn carried_range(subject: Plant, signal: Signal, this_year: Cross?) -> (Reach, Reach) {
+  if not subject.is_known and this_year is some(pairing) {
+    shown = subject.genome.shown(signal)
+    possible = carried_behind(pairing, signal, shown)
+
+    // Only a save that's edited by hand has a seedling that its parents can't give. It has no chip.
+    if possible.min() is some(shortest) and possible.max() is some(longest) {
+      return (shortest, longest)
+    }
+
+    return (shown, shown)
+  }
+
+  (subject.genome.carried(signal), subject.genome.carried(signal))
 }
