@@ -7,6 +7,7 @@ import ./cross { Cross }
 import ./forms { Form }
 import ./garden { bench_size }
 import ./journal { Journal, Loss }
+import ./orders { Order }
 import ./plant { Plant }
 import ./plot { Plot }
 import ./shows { Show, Wish, Year }
@@ -21,6 +22,9 @@ live saved =
 // What couldn't be read of the save, until a move has replaced it.
 var losses = stored_losses()
 live other_tabs = storage.watch(save_key, on.outside_change: @losses = stored_losses())
+
+// This is saved by itself, since choosing an order isn't a move, here or to another tab.
+live saved_order = storage.slot("tray_order", Order.as_sown)
 
 var selected_id: Int? = none
 pub var is_sheet_open = false
@@ -51,6 +55,11 @@ live stock = @garden.stock()
 pub live wish = wish_of(@garden.year())
 pub live free_pots = bench_size - @garden.bench.size
 pub live is_opening = @open_rings < ring_count
+pub live chosen_order = @saved_order.value
+
+// Any other order would give away what's in the buds.
+pub live order_in_effect = if @is_opening { Order.as_sown } else { @chosen_order }
+pub live arranged_tray = @order_in_effect.arrange(@garden.tray, @garden.cross)
 pub live selected = find(@selected_id) else @garden.bench.first()
 pub live mother = find(@mother_id)
 pub live father = find(@father_id)
@@ -170,6 +179,8 @@ fn announce_discoveries() {
   )
   @discoveries = []
 }
+
+pub fn choose_order(order: Order) { @saved_order.set(order) }
 
 pub fn keep(id: Int) {
   if play(it => it.garden.keep(id)) { select(id) }

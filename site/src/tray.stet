@@ -1,6 +1,8 @@
 // The second half of a year: the seedlings open, and the gardener chooses which to keep.
 import icons { Icon }
 import ./game
+import ./odds
+import ./orders { Order }
 import ./plant { Plant }
 import ./plant_card { Head, Label, LensButton }
 import ./shows { last_year }
@@ -20,6 +22,7 @@ pub view Tray() {
         "Go to the show for {game.garden.entry().points(game.wish)} points"
       </button>
     </header>
+    <OrderButtons/>
     // The wishes and the page's header scroll out of sight above the tray.
     <p class="wanted">
       <Icon name={icons.award}/>
@@ -30,7 +33,7 @@ pub view Tray() {
       </span>
     </p>
     <ul class="tray" tabindex="-1">
-      for plant in game.garden.tray { <Seedling plant={plant}/> }
+      for plant in game.arranged_tray { <Seedling plant={plant}/> }
     </ul>
   </section>
 }
@@ -67,11 +70,26 @@ view Choices() {
   </p>
 }
 
+view OrderButtons() {
+  <div class="orders segmented" role="group" aria-label="Order of the tray">
+    for order in Order.all {
+      <button
+        class="small"
+        aria-pressed={order == game.chosen_order}
+        on.click={game.choose_order(order)}
+      >
+        {order.label}
+      </button>
+    }
+  </div>
+}
+
 view Seedling(plant: Plant) {
   <li>
     if plant.origin is :gift(giver) { <span class="tag" data-tip="From {giver}">"gift"</span> }
     <Head plant={plant} open_rings={game.open_rings}/>
     <Label plant={plant} open_rings={game.open_rings}/>
+    if game.order_in_effect == :best_carriers { <PromiseLine plant={plant}/> }
     <div class="actions">
       <button
         class="small"
@@ -84,4 +102,13 @@ view Seedling(plant: Plant) {
       <LensButton plant={plant}/>
     </div>
   </li>
+}
+
+view PromiseLine(plant: Plant) {
+  promise = odds.promise_of(plant, game.garden.cross) else return
+
+  <p class="promise">
+    "promises {promise.least}"
+    if promise.most > promise.least { " or more" }
+  </p>
 }

@@ -1,6 +1,12 @@
-import test_tabs { css, open_tab, wait }
-import ./helpers { go_to_show, heirloom, load_game, raise_seedlings, saved_journal, start_cross }
+import test_tabs { BrowserTab, css, open_blank_tab, open_tab, wait }
+import ./flower { Flower }
+import ./genome { Genome }
+import ./helpers {
+  go_to_show, heirloom, load_game, raise_seedlings, saved_journal, start_cross, start_garden,
+  true_breeding,
+}
 import ./plant { Plant }
+import ./shows { Year }
 
 with test_tabs
 
@@ -93,4 +99,130 @@ test "at 1280 by 800, this year's wish is in sight from the tray, however full t
   (wishes, wanted) = (tab.bounding_box(css(".wishes")), tab.bounding_box(css(".wanted")))
   expect wishes.y + wishes.height < 0.0
   expect wanted.y >= 0.0 and wanted.y + wanted.height <= 800.0
+}
+
+fn names_in_tray(tab: BrowserTab) -> List<Text> { tab.texts(css(".tray h3")) }
+
+// Reads each card's name, with its figure if it has one.
+fn promises_in_tray(tab: BrowserTab) -> List<Text> {
+  tab.texts(css(".tray :is(h3, .promise)"))
+    .join(",")
+    .replace(",promises", " promises")
+    .split(',')
+    .map(it => Text(it))
+}
+
+fn chosen(tab: BrowserTab) -> List<Text> { tab.texts(css(".orders [aria-pressed=true]")) }
+
+test "the gift and the plants that were set aside are sorted with the seedlings" {
+  (mother, father) = each(("Mabel", "Albert"), ("Albert", "Ivy"), ("Ivy", "Ivy"))
+  tab = open_tab("/")
+  raise_seedlings(tab, mother, father)
+  for name in ["Mabel", "Albert", "Ivy"] { tab.click("Set {name} aside") }
+  sown: List<Text> = [
+    "Alder", "Basil", "Cora", "Dot", "Edie", "Finch", "Gus", "Pippin", "Thimble", "Mabel", "Albert",
+    "Ivy",
+  ]
+  seedlings = sown[..8]
+  expect chosen(tab) == ["As sown"] and promises_in_tray(tab) == sown
+
+  tab.click("Most petals")
+  expect promises_in_tray(tab).filter(it => not seedlings.has(it))
+    == ["Albert", "Ivy", "Thimble", "Mabel"]
+
+  tab.click("Best carriers")
+  expect promises_in_tray(tab).filter(it => not seedlings.any(name => it.starts_with(name)))
+    == ["Albert promises 65", "Ivy promises 49", "Mabel promises 44", "Thimble promises 31"]
+
+  tab.click("As sown")
+  expect promises_in_tray(tab) == sown
+}
+
+// Every seedling of these two has 5 petals, and is sure to hide A7, B7 and C2.
+const sure_parents: List<Plant> = [
+  Plant { id: 0, genome: true_breeding(Flower { a: 5, b: 4, c: 5 }) },
+  Plant { id: 1, genome: true_breeding(Flower { a: 7, b: 7, c: 2 }) },
+]
+
+fn open_sure_pod(year: Year, others: List<Plant> = []) -> BrowserTab {
+  tab = open_tab("/")
+  load_game(tab, sure_parents + others, year: year)
+  raise_seedlings(tab, "Mabel", "Albert")
+  tab
+}
+
+test "Aunt Beatrix's gift is the best carrier, and the seedlings that tie follow as sown" {
+  tab = open_sure_pod(4)
+  seedlings = names_in_tray(tab)[..8].map(name => "{name} promises 49")
+  expect tab.texts(css(".tray .secrets"))[..8].all(chips => chips == "hides A7 B7 C2")
+  tab.click("Best carriers")
+  expect promises_in_tray(tab) == [Text("Una promises 100")] + seedlings
+  expect tab.attribute(css(".tray li:first-child .tag"), "data-tip") == "From Aunt Beatrix"
+}
+
+test "the beekeeper's gift is the fullest, but only ties as a carrier" {
+  tab = open_sure_pod(5)
+  sown = names_in_tray(tab)
+  tab.click("Most petals")
+  expect names_in_tray(tab) == sown[8..] + sown[..8]
+  expect tab.texts(css(".tray .facts"))[0] == "10 petals · father only"
+  tab.click("Best carriers")
+  expect promises_in_tray(tab) == sown.map(name => "{name} promises 49")
+}
+
+test "sterile plants lead by their petals, and come last as carriers, with no figure" {
+  green_eye = Plant { id: 2, genome: Genome { a: (5, 7), b: (4, 5), c: (0, 0) } }
+  centifolia = Plant { id: 3, genome: true_breeding(Flower { a: 7, b: 7, c: 0 }) }
+  tab = open_sure_pod(5, others: [green_eye, centifolia])
+  arrivals = names_in_tray(tab)
+  for name in ["Ivy", "Alder", "Albert"] { tab.click("Set {name} aside") }
+
+  tab.click("Most petals")
+  expect names_in_tray(tab)[..4] == ["Alder", "Albert", "Ivy", "Elsie"]
+  expect tab.texts(css(".tray .facts"))[..4].map(it => Text(it.cut(' ').0))
+    == ["100", "49", "44", "10"]
+
+  tab.click("Best carriers")
+  expect promises_in_tray(tab)[..9] == arrivals.map(name => "{name} promises 49")
+  expect promises_in_tray(tab)[9..] == ["Albert promises 49", "Ivy", "Alder"]
+}
+
+test "the first card's button keeps the best carrier, and the bench isn't sorted" {
+  tab = open_sure_pod(4)
+  tab.click("Best carriers")
+  tab.click(css(".tray li:first-child button", text: "Keep"))
+  expect tab.texts(css(".bench h3")) == ["Mabel", "Albert", "Una"]
+  expect tab.count(css(".bench .promise")) == 0
+  tab.click("Set Una aside")
+  expect names_in_tray(tab)[0] == "Una" and tab.is_visible("3 looks left")
+}
+
+test "the order lasts through a reload, a show and a new game, and other tabs share it" {
+  tab = open_tab("/")
+  raise_seedlings(tab, "Mabel", "Albert")
+  tab.click("Most petals")
+  fullest_first = names_in_tray(tab)
+  tab.reload()
+  expect chosen(tab) == ["Most petals"] and names_in_tray(tab) == fullest_first
+
+  go_to_show(tab)
+  tab.click("On to year 2")
+  raise_seedlings(tab, "Mabel", "Albert")
+  expect chosen(tab) == ["Most petals"]
+
+  start_garden(tab, "27")
+  raise_seedlings(tab, "Mabel", "Albert")
+  expect chosen(tab) == ["Most petals"] and chosen(open_tab("/")) == ["Most petals"]
+}
+
+const before_orders: Str = embed "before_orders.json"
+
+test "a save from before there were orders opens as sown with no notice, as does a spoiled order" {
+  tab = open_blank_tab()
+  tab.store(:local, "journal", before_orders)
+  if each(false, true) { tab.store(:local, "tray_order", `"tallest"`) }
+  tab.visit("/")
+  expect chosen(tab) == ["As sown"] and tab.count(css(".toast")) == 0
+  expect promises_in_tray(tab)
+    == ["Alder", "Basil", "Cora", "Dot", "Edie", "Finch", "Gus", "Pippin", "Thimble"]
 }
