@@ -1,9 +1,10 @@
 import test_tabs { BrowserTab, css, open_blank_tab, open_tab, wait }
+import ./cross { Cross }
 import ./flower { Flower }
 import ./genome { Genome }
 import ./helpers {
-  go_to_show, heirloom, load_game, raise_seedlings, saved_journal, start_cross, start_garden,
-  true_breeding,
+  SavedGarden, go_to_show, heirloom, load_game, load_save, raise_seedlings, saved_journal,
+  start_cross, start_garden, true_breeding,
 }
 import ./plant { Plant }
 import ./shows { Year }
@@ -75,7 +76,7 @@ test "while the buds are shut, no room can tell one pod from another" {
   pods = tabs.map(tab => saved_journal(tab).garden.tray.map(plant => plant.flower()))
   expect pods[0] != pods[1]
 
-  for button in ["Look at Cora", "Signals", "Album"] {
+  for button in ["Look at Cora", "Most petals", "Best carriers", "Signals", "Album"] {
     for tab in tabs { tab.click(button) }
     expect tabs[0].screen() == tabs[1].screen()
     expect tabs[0].count(css("*")) == tabs[1].count(css("*"))
@@ -225,4 +226,101 @@ test "a save from before there were orders opens as sown with no notice, as does
   expect chosen(tab) == ["As sown"] and tab.count(css(".toast")) == 0
   expect promises_in_tray(tab)
     == ["Alder", "Basil", "Cora", "Dot", "Edie", "Finch", "Gus", "Pippin", "Thimble"]
+}
+
+test "next year's buds stay as sown until the last ring opens, whatever order was chosen" {
+  order = each("Most petals", "Best carriers")
+  tab = open_sure_pod(4)
+  tab.click(order)
+  load_game(tab, [heirloom(0), heirloom(1)])
+  start_cross(tab, "Mabel", "Albert")
+  sown = saved_journal(tab).garden.tray.map(plant => plant.name())
+  wait(4200ms)
+  expect tab.is_visible("6 of 7 rings") and chosen(tab) == [order]
+  expect promises_in_tray(tab) == sown
+  wait(1s)
+  expect names_in_tray(tab) != sown
+  expect (tab.count(css(".promise")) > 0) == (order == "Best carriers")
+}
+
+// Alder and Basil look like their parent, Mabel, and just one of them hides what she does.
+fn open_look_alikes(carrier_id: Int) -> BrowserTab {
+  parent = heirloom(0)
+  tray = List.filled_by(2, at => Plant {
+    id: 3 + at,
+    genome: if 3 + at == carrier_id {
+      parent.genome
+    } else {
+      Genome { ..parent.genome, b: (4, 4), c: (5, 5) }
+    },
+    origin: :seed("Mabel", "Mabel"),
+    is_known: false,
+  })
+
+  tab = open_tab("/", browser: "{carrier_id}")
+  load_save(tab, SavedGarden {
+    bench: [parent],
+    tray,
+    cross: Cross.between(parent.genome, parent.genome),
+  })
+
+  tab
+}
+
+test "neither a figure nor a place in the tray tells what a seedling hides, until the lens does" {
+  (one, other) = (open_look_alikes(3), open_look_alikes(4))
+  for order in ["Most petals", "Best carriers"] {
+    for tab in [one, other] { tab.click(order) }
+    expect one.screen() == other.screen()
+  }
+
+  expect promises_in_tray(one) == ["Alder promises 5 or more", "Basil promises 5 or more"]
+  for tab in [one, other] { tab.click("Use the lens on Basil") }
+  expect promises_in_tray(one) == ["Alder promises 5 or more", "Basil promises 5"]
+  expect promises_in_tray(other) == ["Basil promises 44", "Alder promises 5 or more"]
+}
+
+test "in every order, each card's buttons act on its own plant, and the game comes out the same" {
+  set_time_limit(2m)
+  (plain, tab) = (open_tab("/", browser: "plain"), open_tab("/"))
+  for it in [plain, tab] {
+    it.store(:local, "journal", before_orders)
+    it.click("Set Ivy aside")
+  }
+
+  tab.click(each("As sown", "Most petals", "Best carriers"))
+  for at in 0..10 {
+    expect names_in_tray(tab).sorted() == names_in_tray(plain).sorted()
+    (card, name) = (".tray > li:nth-child({at + 1})", names_in_tray(tab)[at])
+    tab.click(css("{card} .head"))
+    expect tab.texts(css(".close-up h2")) == ["‘{name}’"]
+
+    tab.click(css("{card} .actions button:first-child"))
+    expect tab.texts(css(".bench h3")) == ["Mabel", "Albert", name]
+    plain.click("Keep {name}")
+    for it in [plain, tab] { it.click("Set {name} aside") }
+    expect tab.stored(:local, "journal") == plain.stored(:local, "journal")
+  }
+
+  for _ in 0..3 {
+    name = tab.texts(css(".tray > li:has(.icon) h3"))[0]
+    at = names_in_tray(tab).find(name) else panic("it's in the tray")
+    tab.click(css(".tray > li:nth-child({at + 1}) .actions .icon"))
+    plain.click("Use the lens on {name}")
+    expect tab.stored(:local, "journal") == plain.stored(:local, "journal")
+  }
+
+  expect tab.is_visible("0 looks left")
+}
+
+test "choosing an order is no move, so another tab's buds and questions are left alone" {
+  (one, other) = (open_tab("/"), open_tab("/"))
+  start_cross(one, "Mabel", "Albert")
+  one.click("Start over")
+  saved = one.stored(:local, "journal")
+  other.click("Best carriers")
+  wait(1s)
+  expect one.is_visible("This garden again") and one.stored(:local, "journal") == saved
+  one.click("Keep playing")
+  expect one.is_visible("1 of 7 rings") and chosen(one) == ["Best carriers"]
 }
