@@ -21,6 +21,12 @@ li { position: relative; display: flex; flex-direction: column; margin: 0; paddi
 .dying-out { color: var(--alarm); }
 .looks { display: flex; gap: 0.3rem; align-items: center; color: var(--faint); font-size: 0.875rem; }
 
+/* A full tray with its figures can be taller than the window. A phone has no room to spare for this. */
+@media (width > 44rem) {
+  .wanted { position: sticky; top: 0; z-index: 3; margin-block: 0.2rem -0.2rem; padding-block: 0.2rem; background: var(--card); }
+  .tray :global(button) { scroll-margin-top: 3rem; }
+}
+
 @media (max-width: 44rem) {
   .tray { --head-size: 5.6rem; grid-template-columns: repeat(auto-fill, minmax(6.4rem, 1fr)); gap: 0.3rem; }
 }

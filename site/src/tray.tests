@@ -95,11 +95,34 @@ test "at 1280 by 800, this year's wish is in sight from the tray, however full t
     "Garden 27, year 8: A double. Three rings of petals, sepals at the rim and nowhere else, and fully fertile.",
   ]
 
-  tab.scroll_by(css(".tray li:last-child"), 0.0, 2000.0)
-  wait(1s)
-  (wishes, wanted) = (tab.bounding_box(css(".wishes")), tab.bounding_box(css(".wanted")))
-  expect wishes.y + wishes.height < 0.0
-  expect wanted.y >= 0.0 and wanted.y + wanted.height <= 800.0
+  expect_wish_in_sight(tab)
+}
+
+test "at 1280 by 800, the wish is in sight even when the seedlings' chips take two lines" {
+  set_time_limit(2m)
+  tab = open_tab("/")
+  tab.set_reduced_motion(true)
+  tab.resize(1280, 800)
+  mother = true_breeding(Flower { a: 3, b: 3, c: 5 })
+  father = Genome { a: (6, 7), b: (5, 6), c: (2, 3) }
+  bench = List.filled_by(5, id => Plant { id, genome: if id == 0 { mother } else { father } })
+  load_game(tab, bench, year: 5)
+  raise_seedlings(tab, "Mabel", "Albert")
+  for name in tab.texts(css(".bench h3")) { tab.click("Set {name} aside") }
+  expect tab.texts(css(".tray .secrets"))[0] == "hides A6/7? B5/6? C2/3?"
+  expect_wish_in_sight(tab)
+}
+
+// Looks from the bottom of the tray, in each order.
+fn expect_wish_in_sight(tab: BrowserTab) {
+  for order in ["As sown", "Most petals", "Best carriers"] {
+    tab.click(order)
+    tab.scroll_by(css(".tray li:last-child"), 0.0, 2000.0)
+    wait(1s)
+    (wishes, wanted) = (tab.bounding_box(css(".wishes")), tab.bounding_box(css(".wanted")))
+    expect wishes.y + wishes.height < 0.0
+    expect wanted.y >= 0.0 and wanted.y + wanted.height <= 800.0
+  }
 }
 
 fn names_in_tray(tab: BrowserTab) -> List<Text> { tab.texts(css(".tray h3")) }
@@ -323,4 +346,33 @@ test "choosing an order is no move, so another tab's buds and questions are left
   expect one.is_visible("This garden again") and one.stored(:local, "journal") == saved
   one.click("Keep playing")
   expect one.is_visible("1 of 7 rings") and chosen(one) == ["Best carriers"]
+}
+
+test "the keyboard can choose each order, and keeps its place" {
+  tab = open_sure_pod(4)
+  tab.focus(css("#go-to-show"))
+  for order in ["As sown", "Most petals", "Best carriers"] {
+    tab.press("tab")
+    tab.press(each("enter", "space"))
+    expect chosen(tab) == [order] and tab.is_focused(order)
+  }
+}
+
+test "on a phone, each order can be chosen and read without scrolling sideways" {
+  set_time_limit(2m)
+  width = each(390, 320)
+  tab = open_blank_tab()
+  tab.add_touch_screen()
+  tab.resize(width, 800)
+  tab.visit("/")
+  raise_seedlings(tab, "Mabel", "Albert")
+  for order in ["Most petals", "As sown", "Best carriers"] {
+    tab.tap(order)
+    expect chosen(tab) == [order] and not tab.overflows_horizontally(css("html"))
+    expect not tab.overflows_horizontally(css(".orders"))
+    expect tab.bounding_boxes(css(".orders button, .promise"))
+      .all(box => box.x >= 0.0 and box.x + box.width <= F64(width))
+  }
+
+  expect tab.is_visible("promises 31")
 }
