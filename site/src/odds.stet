@@ -164,21 +164,30 @@ pub proof fn only_the_lens_tells(pairing: Cross, one: Plant, other: Plant, signa
   claim hunches(one, signal, pairing) == hunches(other, signal, pairing)
   claim is_in_doubt(one, pairing) == is_in_doubt(other, pairing)
   claim known_promise(one, pairing) == known_promise(other, pairing)
+  claim promise_of(one, pairing) == promise_of(other, pairing)
 }
 
 // What a plant promises, as far as the gardener can tell. A sterile one can pass nothing on.
 pub fn promise_of(subject: Plant, this_year: Cross?) -> Promise? {
+  spec truth = subject.genome.promise().petals()
+  claim (result is none) == (not subject.flower().can_bear() and not subject.flower().can_father())
+  claim if subject.is_known and result is some(it) { it.least == truth and it.most == truth }
+  claim if result is some(it) { it.least >= 0 }
+
   if subject.flower().is_sterile() { return none }
 
-  // The plainer of each pair make the poorest flower that it could hide, and the bolder the
-  // fullest.
-  extremes = Genome {
+  extremes = extremes_of(subject, this_year)
+  Promise { least: extremes.flower().petals(), most: extremes.promise().petals() }
+}
+
+// The plainer of each pair make the poorest flower that a plant could hide, and the bolder make the
+// fullest.
+fn extremes_of(subject: Plant, this_year: Cross?) -> Genome {
+  Genome {
     a: carried_range(subject, :a, this_year),
     b: carried_range(subject, :b, this_year),
     c: carried_range(subject, :c, this_year),
   }
-
-  Promise { least: extremes.flower().petals(), most: extremes.promise().petals() }
 }
 
 // The shortest and the longest copy that a plant could be carrying, for all the gardener knows.
@@ -196,4 +205,33 @@ fn carried_range(subject: Plant, signal: Signal, this_year: Cross?) -> (Reach, R
   }
 
   (subject.genome.carried(signal), subject.genome.carried(signal))
+}
+
+// A seedling never promises more than it has, and a figure that's given as certain is the truth.
+pub proof fn promises_never_mislead(pairing: Cross, seedling: Plant) {
+  require is_child(seedling.genome, pairing.mother, pairing.father)
+  claim if promise_of(seedling, pairing) is some(it) {
+    it.least <= seedling.genome.promise().petals() <= it.most
+  }
+
+  the_truth_is_in_range(pairing, seedling, :a)
+  the_truth_is_in_range(pairing, seedling, :b)
+  the_truth_is_in_range(pairing, seedling, :c)
+  spec extremes = extremes_of(seedling, pairing)
+  bolder_is_no_plainer(extremes.flower(), seedling.genome.promise())
+  bolder_is_no_plainer(seedling.genome.promise(), extremes.promise())
+}
+
+proof fn the_truth_is_in_range(pairing: Cross, seedling: Plant, signal: Signal) {
+  require is_child(seedling.genome, pairing.mother, pairing.father)
+
+  spec range = carried_range(seedling, signal, pairing)
+  claim range.0 <= seedling.genome.carried(signal) <= range.1
+
+  the_truth_is_never_ruled_out(pairing, seedling.genome, signal)
+}
+
+proof fn bolder_is_no_plainer(plain: Flower, bold: Flower) {
+  require plain.a <= bold.a and plain.b <= bold.b and plain.c >= bold.c
+  claim plain.petals() <= bold.petals()
 }
