@@ -214,6 +214,7 @@ pub proof fn promises_never_mislead(pairing: Cross, seedling: Plant) {
     it.least <= seedling.genome.promise().petals() <= it.most
   }
 
+  // Each copy that it carries is between the extremes, and a bolder copy never costs a petal.
   the_truth_is_in_range(pairing, seedling, :a)
   the_truth_is_in_range(pairing, seedling, :b)
   the_truth_is_in_range(pairing, seedling, :c)
