@@ -5,16 +5,8 @@ A page test can't read an SVG's pixels, so this drives the built site itself. It
 apart, so that no organ lies over another, and reads each one's color from a screenshot.
 """
 import colorsys
-import functools
-import http.server
-import json
-import os
-import shutil
-import signal
-import subprocess
-import sys
-import tempfile
-import threading
+
+import chromium
 
 # What each name means, whatever the style sheets say: a range of hues in degrees, and one of
 # lightness in percent. No color fits two of the petals' names.
@@ -37,30 +29,9 @@ COLORS = {
 # Each of these reaches of A, B and C has one organ in all seven rings.
 UNIFORM_FLOWERS = {"sepal": (0, 0, 0), "petal": (7, 7, 0), "stamen": (0, 7, 7), "carpel": (0, 0, 7)}
 
-# Every run sows the same seeds.
-SAME_LUCK = """{
-  let seed = 1
-  Math.random = () => (seed = seed * 48271 % 2147483647) / 2147483647
-  crypto.getRandomValues = numbers => {
-    const bytes = new Uint8Array(numbers.buffer, numbers.byteOffset, numbers.byteLength)
-    bytes.set(bytes.map(() => 256 * Math.random()))
-    return numbers
-  }
-}"""
+WINDOW = (1280, 1200)
 
 IN_PAGE = """
-const all = (selector, within = document) => [...within.querySelectorAll(selector)]
-
-async function settle() {
-  for (const _ of [1, 2]) await new Promise(requestAnimationFrame)
-  for (const animation of document.getAnimations()) animation.finish()
-}
-
-async function press(label) {
-  all("button").find(it => (it.ariaLabel ?? it.textContent).startsWith(label)).click()
-  await settle()
-}
-
 async function choose(selector, value) {
   const field = document.querySelector(selector)
   field.value = value
@@ -122,80 +93,16 @@ async function measure(pictures, png) {
 """
 
 
-class Browser:
-    """One tab of a headless Chromium, which is spoken to through a pair of pipes."""
-
-    def __init__(self, profile):
-        names = [os.environ.get("CHROME"), os.environ.get("CHROME_PATH"), "chromium",
-                 "chromium-browser", "google-chrome", "chrome-headless-shell"]
-        program = next(filter(None, (shutil.which(name) for name in names if name)), None)
-        if program is None:
-            sys.exit("This needs Chromium, on PATH or in CHROME_PATH.")
-
-        # Chromium listens on descriptor 3 and answers on 4. Its sandbox won't start as root, and
-        # it only ever opens this site.
-        self.process = subprocess.Popen(
-            ["sh", "-c", 'exec "$@" 3<&0 4>&1 </dev/null >/dev/null 2>&1', "sh", program,
-             "--headless", "--no-sandbox", "--remote-debugging-pipe", "--force-color-profile=srgb",
-             "--disable-background-networking", "--disable-dev-shm-usage",
-             f"--user-data-dir={profile}"],
-            stdin=subprocess.PIPE, stdout=subprocess.PIPE)
-        self.unread = b""
-        self.session = {}
-        tab = self.call("Target.createTarget", url="about:blank")
-        self.session = self.call("Target.attachToTarget", flatten=True, **tab)
-
-    def call(self, method, **params):
-        request = {"id": 1, "method": method, "params": params, **self.session}
-        self.process.stdin.write(json.dumps(request).encode() + b"\0")
-        self.process.stdin.flush()
-        while True:
-            while b"\0" not in self.unread:
-                self.unread += self.process.stdout.read1() or sys.exit("Chromium has stopped.")
-            message, self.unread = self.unread.split(b"\0", 1)
-            reply = json.loads(message)
-            if "error" in reply:
-                sys.exit(f"{method} failed: {reply['error']}")
-            if "id" in reply:
-                return reply["result"]
-
-    def run(self, code):
-        reply = self.call("Runtime.evaluate", expression=code, awaitPromise=True, returnByValue=True)
-        if "exceptionDetails" in reply:
-            sys.exit(f"{code[:60]} failed: {reply['result'].get('description')}")
-        return reply["result"].get("value")
-
-    def magnify(self, times):
-        self.call("Emulation.setDeviceMetricsOverride",
-                  width=1280, height=1200, deviceScaleFactor=times, mobile=False)
-
-    def open(self, address):
-        self.magnify(1)
-        self.call("Page.enable")
-        self.call("Page.addScriptToEvaluateOnNewDocument", source=SAME_LUCK)
-        self.call("Page.navigate", url=address)
-        while not self.run("new Promise(requestAnimationFrame).then(() => !!document.querySelector('.bloom'))"):
-            pass
-        self.run(IN_PAGE)
-
-    def organs_in(self, pictures):
-        self.run(f"pullApart({pictures!r})")
-        png = self.call("Page.captureScreenshot", optimizeForSpeed=True)["data"]
-        return self.run(f"measure({pictures!r}, {png!r})")
-
-    def close(self):
-        # Chromium quits when its pipe is closed.
-        self.process.stdin.close()
-        try:
-            self.process.wait(20)
-        except subprocess.TimeoutExpired:
-            self.process.kill()
-
-
 def looks_like(name, rgb):
     hue, lightness, saturation = colorsys.rgb_to_hls(*(value / 255 for value in rgb))
     (first, last), (darkest, lightest) = COLORS[name]
     return first <= 360 * hue <= last and darkest <= 100 * lightness < lightest and saturation > 0.2
+
+
+def organs_in(browser, pictures):
+    browser.run(f"pullApart({pictures!r})")
+    png = browser.call("Page.captureScreenshot", optimizeForSpeed=True)["data"]
+    return browser.run(f"measure({pictures!r}, {png!r})")
 
 
 def organs_on_the_page(browser):
@@ -208,13 +115,13 @@ def organs_on_the_page(browser):
             browser.run(f"choose('[aria-label=\"Reach of {letter}\"]', {reach})")
         for hue in hues:
             browser.run(f"choose('select', {hue!r})")
-            organs = browser.organs_in("figure .bloom, .specimen")
+            organs = organs_in(browser, "figure .bloom, .specimen")
             drawn = {(it["kind"], it["ring"], it["hue"]) for it in organs if "ring" in it}
             assert drawn == {(kind, ring, hue) for ring in "1234567"}, f"Signals shows {drawn}"
             yield "Signals", organs
 
     # The other pictures are too small to read a pollen stalk's color from otherwise.
-    browser.magnify(3)
+    browser.resize(*WINDOW, magnified=3)
     for buttons, pictures in [
         (["Glasshouse"], ".bench .bloom"),
         (["Look at Ivy"], ".close-up :is(.bloom, .specimen)"),
@@ -225,7 +132,7 @@ def organs_on_the_page(browser):
     ]:
         for button in buttons:
             browser.run(f"press({button!r})")
-        yield pictures, browser.organs_in(pictures)
+        yield pictures, organs_in(browser, pictures)
 
 
 def fault_in(organ, color):
@@ -243,7 +150,10 @@ def fault_in(organ, color):
     return None
 
 
-def faults_in(browser):
+def faults_in(browser, address):
+    browser.resize(*WINDOW)
+    browser.open(address)
+    browser.run(IN_PAGE)
     faults = {}
     for place, organs in organs_on_the_page(browser):
         assert organs, f"{place} has no organs"
@@ -254,27 +164,4 @@ def faults_in(browser):
     return [f"{organ} {fault}" for organ, fault in faults.items()]
 
 
-class QuietFiles(http.server.SimpleHTTPRequestHandler):
-    def log_message(self, *_):
-        pass
-
-
-def main():
-    signal.signal(signal.SIGALRM, lambda *_: sys.exit("The page didn't answer in ten minutes."))
-    signal.alarm(600)
-    files = functools.partial(QuietFiles, directory=os.environ["SITE"])
-    server = http.server.ThreadingHTTPServer(("127.0.0.1", 0), files)
-    threading.Thread(target=server.serve_forever, daemon=True).start()
-    with tempfile.TemporaryDirectory(ignore_cleanup_errors=True) as profile:
-        browser = Browser(profile)
-        try:
-            browser.open(f"http://127.0.0.1:{server.server_port}/")
-            faults = faults_in(browser)
-        finally:
-            browser.close()
-
-    if faults:
-        sys.exit("\n".join(faults))
-
-
-main()
+chromium.check(faults_in)
