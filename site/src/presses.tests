@@ -1,0 +1,51 @@
+// Presses at a point on the screen, which go to whatever is on top there.
+import test_tabs { BoundingBox, BrowserTab, css, open_blank_tab, wait }
+import ./helpers { raise_seedlings }
+
+with test_tabs
+
+fn open_phone(width: Int, height: Int) -> BrowserTab {
+  tab = open_blank_tab()
+  tab.add_touch_screen()
+  tab.resize(width, height)
+  tab.visit("/")
+  tab
+}
+
+// Touches the point that's this share of the way across and down a part of the window.
+fn touch(tab: BrowserTab, spot: BoundingBox, across: F64 = 0.5, down: F64 = 0.5) {
+  page = tab.bounding_box(css("html"))
+  (x, y) = (spot.x + across * spot.width, spot.y + down * spot.height)
+  tab.finger_down(css("html"), x - page.x, y - page.y)
+  tab.finger_up()
+}
+
+// `tab.tap` won't do, since it looks for a part of the button that isn't covered.
+fn touch_middle(tab: BrowserTab, button: Str) {
+  // This scrolls it into view.
+  tab.focus(button)
+  wait(1s)
+  touch(tab, tab.bounding_box(button))
+}
+
+test "on a phone, the first cross can be made by touching the middle of each button" {
+  set_time_limit(2m)
+  tab = open_phone(each(390, 320, 360, 412, 430, 520), 844)
+  touch_middle(tab, "Mabel as mother")
+  touch_middle(tab, "Albert as father")
+  expect tab.texts(css(".toolbar h2")) == ["Mabel × Albert"]
+  touch_middle(tab, "Sow 8 seeds")
+  expect tab.count(css(".tray li")) == 9
+}
+
+test "on a phone, a seedling in the second pot can be examined and set aside" {
+  set_time_limit(2m)
+  tab = open_phone(390, 844)
+  raise_seedlings(tab, "Mabel", "Albert")
+  for move in ["Set Albert aside", "Set Ivy aside", "Keep Alder", "Keep Basil"] { tab.click(move) }
+  touch_middle(tab, "Use the lens on Alder")
+  expect tab.is_visible("2 looks left")
+  touch_middle(tab, "Set Alder aside")
+  expect tab.texts(css(".bench h3")) == ["Mabel", "Basil"]
+  expect tab.texts(css(".tray h3")).last() == "Alder"
+}
