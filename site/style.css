@@ -34,6 +34,10 @@ h2 { font-size: 1.35rem; }
 
 [role="tabpanel"] { border-radius: 14px; outline-color: #f0c75e55; }
 
+/* A button can show between two toasts, or past a toast's corner. */
+.toasts { pointer-events: none; }
+.toast { pointer-events: auto; }
+
 .panel { padding: 1rem; border: 1px solid var(--line); border-radius: 14px; background: var(--card); }
 .hint { color: var(--faint); font-size: 0.875rem; }
 

@@ -23,7 +23,8 @@ li { display: flex; flex-direction: column; margin: 0; }
   box-shadow: 0 7px 7px -3px #0008;
 }
 
-.pot { position: absolute; bottom: 0.65rem; left: calc(50% - 2.9rem); width: 5.8rem; }
+/* Its picture has room for a stem, which on a low shelf reaches over the buttons above. */
+.pot { position: absolute; bottom: 0.65rem; left: calc(50% - 2.9rem); width: 5.8rem; pointer-events: none; }
 .vacant .pot { opacity: 0.35; }
 
 .age { position: absolute; bottom: 1.05rem; left: 50%; translate: -50%; padding-inline: 0.25rem; border-radius: 3px; background: var(--cream); color: var(--ink); font-size: 0.66rem; white-space: nowrap; rotate: -3deg; }

@@ -1,6 +1,8 @@
 // Presses at a point on the screen, which go to whatever is on top there.
 import test_tabs { BoundingBox, BrowserTab, css, open_blank_tab, wait }
-import ./helpers { raise_seedlings }
+import ./cross { Cross }
+import ./helpers { SavedGarden, heirloom, raise_seedlings, store_save }
+import ./plant { Plant }
 
 with test_tabs
 
@@ -9,6 +11,7 @@ fn open_phone(width: Int, height: Int) -> BrowserTab {
   tab.add_touch_screen()
   tab.resize(width, height)
   tab.visit("/")
+  tab.set_frame_rate(10)
   tab
 }
 
@@ -21,20 +24,20 @@ fn touch(tab: BrowserTab, spot: BoundingBox, across: F64 = 0.5, down: F64 = 0.5)
 }
 
 // `tab.tap` won't do, since it looks for a part of the button that isn't covered.
-fn touch_middle(tab: BrowserTab, button: Str) {
+fn touch_button(tab: BrowserTab, button: Str, across: F64 = 0.5) {
   // This scrolls it into view.
   tab.focus(button)
   wait(1s)
-  touch(tab, tab.bounding_box(button))
+  touch(tab, tab.bounding_box(button), across: across)
 }
 
 test "on a phone, the first cross can be made by touching the middle of each button" {
   set_time_limit(2m)
   tab = open_phone(each(390, 320, 360, 412, 430, 520), 844)
-  touch_middle(tab, "Mabel as mother")
-  touch_middle(tab, "Albert as father")
+  touch_button(tab, "Mabel as mother")
+  touch_button(tab, "Albert as father")
   expect tab.texts(css(".toolbar h2")) == ["Mabel × Albert"]
-  touch_middle(tab, "Sow 8 seeds")
+  touch_button(tab, "Sow 8 seeds")
   expect tab.count(css(".tray li")) == 9
 }
 
@@ -43,9 +46,35 @@ test "on a phone, a seedling in the second pot can be examined and set aside" {
   tab = open_phone(390, 844)
   raise_seedlings(tab, "Mabel", "Albert")
   for move in ["Set Albert aside", "Set Ivy aside", "Keep Alder", "Keep Basil"] { tab.click(move) }
-  touch_middle(tab, "Use the lens on Alder")
+  touch_button(tab, "Use the lens on Alder")
   expect tab.is_visible("2 looks left")
-  touch_middle(tab, "Set Alder aside")
+  touch_button(tab, "Set Alder aside")
   expect tab.texts(css(".bench h3")) == ["Mabel", "Basil"]
   expect tab.texts(css(".tray h3")).last() == "Alder"
+}
+
+test "on a phone, each button on the bench takes a touch near either end, whatever the bench holds" {
+  set_time_limit(3m)
+  (count, is_sown) = (each(1..=5), each(false, true))
+  parent = heirloom(0)
+  bench = List.filled_by(count, id => Plant { ..parent, id, is_known: not is_sown })
+  cross = if is_sown { Cross.between(parent.genome, parent.genome) } else { none }
+  tab = open_phone(390, 844)
+  for name in bench.map(plant => plant.name()) {
+    for across in [0.08, 0.92] {
+      store_save(tab, SavedGarden { bench, cross })
+      if is_sown {
+        touch_button(tab, "Use the lens on {name}", across: across)
+        expect tab.is_visible("2 looks left") and not tab.is_visible("Use the lens on {name}")
+        touch_button(tab, "Set {name} aside", across: across)
+        expect tab.texts(css(".tray h3")) == [name]
+      } else {
+        for button in ["{name} as mother", "{name} as father"] {
+          was_pressed = tab.attribute(button, "aria-pressed")
+          touch_button(tab, button, across: across)
+          expect tab.attribute(button, "aria-pressed") != was_pressed
+        }
+      }
+    }
+  }
 }

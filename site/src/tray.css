@@ -11,7 +11,11 @@
 }
 
 li { position: relative; display: flex; flex-direction: column; margin: 0; padding: 0.5rem 0.25rem; border-radius: 10px; background: #0003; }
-.tag { position: absolute; top: 0.4rem; left: 0.4rem; z-index: 2; padding-inline: 0.4rem; border-radius: 3px; background: var(--cream); color: var(--ink); font-size: 0.72rem; rotate: -6deg; }
+
+/* The label is drawn over the flower, but its tooltip's box is under it, so the flower gets the press. */
+.tag { position: absolute; top: 0.4rem; left: 0.4rem; }
+.tag span { position: relative; z-index: 2; display: block; padding-inline: 0.4rem; border-radius: 3px; background: var(--cream); color: var(--ink); font-size: 0.72rem; rotate: -6deg; pointer-events: none; }
+
 .orders { margin-top: 0.5rem; }
 .orders [aria-pressed="true"] { background: var(--gold); color: var(--ink); }
 .promise { margin-block: -0.3rem 0.3rem; color: var(--gold); font-size: 0.78rem; }

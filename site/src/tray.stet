@@ -86,7 +86,7 @@ view OrderButtons() {
 
 view Seedling(plant: Plant) {
   <li>
-    if plant.origin is :gift(giver) { <span class="tag" data-tip="From {giver}">"gift"</span> }
+    if plant.origin is :gift(giver) { <span class="tag" data-tip="From {giver}"><span>"gift"</span></span> }
     <Head plant={plant} open_rings={game.open_rings}/>
     <Label plant={plant} open_rings={game.open_rings}/>
     if game.order_in_effect == :best_carriers { <PromiseLine plant={plant}/> }
