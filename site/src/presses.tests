@@ -1,7 +1,7 @@
 // Presses at a point on the screen, which go to whatever is on top there.
 import test_tabs { BoundingBox, BrowserTab, css, open_blank_tab, wait }
 import ./cross { Cross }
-import ./helpers { SavedGarden, heirloom, raise_seedlings, store_save }
+import ./helpers { SavedGarden, heirloom, raise_seedlings, start_cross, store_save }
 import ./plant { Plant }
 
 with test_tabs
@@ -77,4 +77,52 @@ test "on a phone, each button on the bench takes a touch near either end, whatev
       }
     }
   }
+}
+
+const time_to_open = 4550ms
+
+fn expect_first_tray_untouched(tab: BrowserTab) {
+  expect tab.texts(css(".standing dd")) == ["1 of 10", "0"] and tab.is_visible("3 looks left")
+  expect tab.count(css(".tray li")) == 9 and tab.count(css(".potted")) == 3
+  expect tab.count(css(".bud, dialog")) == 0
+}
+
+test "a touch just too late for \"Open them now\" leaves the tray as it is" {
+  set_time_limit(2m)
+  (width, height, across, down) = each(
+    (412, 915, 0.5, 0.5),
+    (430, 932, 0.5, 0.5),
+    (667, 375, 0.5, 0.5),
+    (720, 360, 0.5, 0.5),
+    (390, 844, 0.03, 0.1),
+    (390, 844, 0.97, 0.1),
+    (390, 844, 0.03, 0.9),
+    (390, 844, 0.97, 0.9),
+  )
+  tab = open_phone(width, height)
+  start_cross(tab, "Mabel", "Albert")
+  wait(time_to_open - 100ms)
+  spot = tab.bounding_box("Open them now")
+  wait(300ms)
+  expect not tab.is_visible("Open them now")
+  touch(tab, spot, across: across, down: down)
+  expect_first_tray_untouched(tab)
+  tab.reload()
+  expect_first_tray_untouched(tab)
+}
+
+test "a second touch on \"Open them now\" leaves the tray, and one on the show's button holds it" {
+  set_time_limit(2m)
+  tab = open_phone(412, 915)
+  start_cross(tab, "Mabel", "Albert")
+  wait(1s)
+  spot = tab.bounding_box("Open them now")
+  touch(tab, spot)
+  wait(each(500ms, 800ms))
+  touch(tab, spot)
+  expect_first_tray_untouched(tab)
+
+  wait(2s)
+  touch(tab, tab.bounding_box("Go to the show for 31 points"))
+  expect tab.texts(css("dialog h2")) == ["The show of year 1"]
 }
