@@ -1,26 +1,39 @@
 // Presses at a point on the screen, which go to whatever is on top there.
-import test_tabs { BoundingBox, BrowserTab, css, open_blank_tab, wait }
+import test_tabs { BoundingBox, BrowserTab, becomes_true, css, open_blank_tab, wait }
 import ./cross { Cross }
-import ./helpers { SavedGarden, heirloom, raise_seedlings, start_cross, store_save }
-import ./plant { Plant }
+import ./helpers { SavedGarden, heirloom, load_game, raise_seedlings, start_cross, store_save }
+import ./orders { Order }
+import ./plant { Plant, ShowsLeft }
+import ./shows { Year }
 
 with test_tabs
 
-fn open_phone(width: Int, height: Int) -> BrowserTab {
+fn open_window(width: Int, height: Int, is_touched: Bool = true) -> BrowserTab {
   tab = open_blank_tab()
-  tab.add_touch_screen()
+  if is_touched { tab.add_touch_screen() }
   tab.resize(width, height)
   tab.visit("/")
   tab.set_frame_rate(10)
   tab
 }
 
-// Touches the point that's this share of the way across and down a part of the window.
-fn touch(tab: BrowserTab, spot: BoundingBox, across: F64 = 0.5, down: F64 = 0.5) {
+// The point of the page that's now this share of the way across and down a part of the window.
+fn point_in(tab: BrowserTab, spot: BoundingBox, across: F64, down: F64) -> (F64, F64) {
   page = tab.bounding_box(css("html"))
-  (x, y) = (spot.x + across * spot.width, spot.y + down * spot.height)
-  tab.finger_down(css("html"), x - page.x, y - page.y)
+  (spot.x + across * spot.width - page.x, spot.y + down * spot.height - page.y)
+}
+
+fn touch(tab: BrowserTab, spot: BoundingBox, across: F64 = 0.5, down: F64 = 0.5) {
+  (x, y) = point_in(tab, spot, across, down)
+  tab.finger_down(css("html"), x, y)
   tab.finger_up()
+}
+
+fn click(tab: BrowserTab, spot: BoundingBox, across: F64 = 0.5, down: F64 = 0.5) {
+  (x, y) = point_in(tab, spot, across, down)
+  tab.point_at(css("html"), x, y)
+  tab.pointer_down()
+  tab.pointer_up()
 }
 
 // `tab.tap` won't do, since it looks for a part of the button that isn't covered.
@@ -33,7 +46,7 @@ fn touch_button(tab: BrowserTab, button: Str, across: F64 = 0.5) {
 
 test "on a phone, the first cross can be made by touching the middle of each button" {
   set_time_limit(2m)
-  tab = open_phone(each(390, 320, 360, 412, 430, 520), 844)
+  tab = open_window(each(390, 320, 360, 412, 430, 520), 844)
   touch_button(tab, "Mabel as mother")
   touch_button(tab, "Albert as father")
   expect tab.texts(css(".toolbar h2")) == ["Mabel × Albert"]
@@ -43,7 +56,7 @@ test "on a phone, the first cross can be made by touching the middle of each but
 
 test "on a phone, a seedling in the second pot can be examined and set aside" {
   set_time_limit(2m)
-  tab = open_phone(390, 844)
+  tab = open_window(390, 844)
   raise_seedlings(tab, "Mabel", "Albert")
   for move in ["Set Albert aside", "Set Ivy aside", "Keep Alder", "Keep Basil"] { tab.click(move) }
   touch_button(tab, "Use the lens on Alder")
@@ -59,7 +72,7 @@ test "on a phone, each button on the bench takes a touch near either end, whatev
   parent = heirloom(0)
   bench = List.filled_by(count, id => Plant { ..parent, id, is_known: not is_sown })
   cross = if is_sown { Cross.between(parent.genome, parent.genome) } else { none }
-  tab = open_phone(390, 844)
+  tab = open_window(390, 844)
   for name in bench.map(plant => plant.name()) {
     for across in [0.08, 0.92] {
       store_save(tab, SavedGarden { bench, cross })
@@ -99,7 +112,7 @@ test "a touch just too late for \"Open them now\" leaves the tray as it is" {
     (390, 844, 0.03, 0.9),
     (390, 844, 0.97, 0.9),
   )
-  tab = open_phone(width, height)
+  tab = open_window(width, height)
   start_cross(tab, "Mabel", "Albert")
   wait(time_to_open - 100ms)
   spot = tab.bounding_box("Open them now")
@@ -113,7 +126,7 @@ test "a touch just too late for \"Open them now\" leaves the tray as it is" {
 
 test "a second touch on \"Open them now\" leaves the tray, and one on the show's button holds it" {
   set_time_limit(2m)
-  tab = open_phone(412, 915)
+  tab = open_window(412, 915)
   start_cross(tab, "Mabel", "Albert")
   wait(1s)
   spot = tab.bounding_box("Open them now")
@@ -125,4 +138,64 @@ test "a second touch on \"Open them now\" leaves the tray, and one on the show's
   wait(2s)
   touch(tab, tab.bounding_box("Go to the show for 31 points"))
   expect tab.texts(css("dialog h2")) == ["The show of year 1"]
+}
+
+// The layout changes most among narrow windows, so they're drawn as often as the wide ones.
+type Narrow = Int where 320 <= it <= 760
+type Wide = Int where 761 <= it <= 1920
+type Width = narrow(Narrow) | wide(Wide)
+type Height = Int where 320 <= it <= 1200
+type PlantCount = Int where 2 <= it <= 5
+type Scroll = Int where -150 <= it <= 40
+
+fn Width.pixels(self) -> Int {
+  match self {
+    :narrow(pixels) => pixels
+    :wide(pixels) => pixels
+  }
+}
+
+test "for a second after the buds open, no press on the spot where their button was makes a move" (
+  width: Width,
+  height: Height,
+  scroll: Scroll,
+  is_touched: Bool,
+  is_skipped: Bool,
+  year: Year,
+  count: PlantCount,
+  shows_left: ShowsLeft,
+  order: Order,
+) {
+  set_time_limit(5m)
+  tab = open_window(width.pixels(), height, is_touched: is_touched)
+  load_game(
+    tab,
+    List.filled_by(count, id => Plant { ..heirloom(id % 3), id, shows_left }),
+    year: year,
+  )
+  start_cross(tab, "Mabel", "Albert")
+  tab.click(order.label)
+  tab.scroll_by(css(".orders"), 0.0, F64(scroll))
+  wait(1s)
+  (spot, sown) = (tab.bounding_box("Open them now"), tab.stored(:local, "journal"))
+  if is_skipped {
+    if is_touched { touch(tab, spot) } else { click(tab, spot) }
+  } else {
+    expect becomes_true(time_to_open, () => not tab.is_visible("Open them now"))
+  }
+
+  // Stet drops a second press that comes within half a second, so each point is tried after that
+  // too.
+  for delay in [0ms, 600ms, 390ms] {
+    wait(delay)
+    for (across, down) in [(0.5, 0.5), (0.01, 0.03), (0.99, 0.03), (0.01, 0.97), (0.99, 0.97)] {
+      if is_touched {
+        touch(tab, spot, across: across, down: down)
+      } else {
+        click(tab, spot, across: across, down: down)
+      }
+
+      expect tab.count(css(".bud, dialog")) == 0 and tab.stored(:local, "journal") == sown
+    }
+  }
 }
