@@ -91,6 +91,10 @@ class Browser:
             pass
         self.run(IN_PAGE)
 
+    def press(self, *labels):
+        for label in labels:
+            self.run(f"press({label!r})")
+
     def close(self):
         # Chromium quits when its pipe is closed.
         self.process.stdin.close()

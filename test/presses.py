@@ -49,10 +49,7 @@ function coveredControls() {
 
 def screens(browser):
     """Plays a game, and yields the name of each screen once it's showing."""
-    def press(*labels):
-        for label in labels:
-            browser.run(f"press({label!r})")
-
+    press = browser.press
     yield "the first visit"
     press("Mabel as mother", "Albert as father")
     yield "the forecast"

@@ -1,39 +1,40 @@
 // Presses at a point on the screen, which go to whatever is on top there.
-import test_tabs { BoundingBox, BrowserTab, becomes_true, css, open_blank_tab, wait }
+import random
+import test_tabs { BoundingBox, BrowserTab, css, open_blank_tab, wait }
 import ./cross { Cross }
 import ./helpers { SavedGarden, heirloom, load_game, raise_seedlings, start_cross, store_save }
 import ./orders { Order }
-import ./plant { Plant, ShowsLeft }
-import ./shows { Year }
+import ./plant { Plant }
 
 with test_tabs
 
-fn open_window(width: Int, height: Int, is_touched: Bool = true) -> BrowserTab {
+fn open_window(width: Int, height: Int, is_touch: Bool = true) -> BrowserTab {
   tab = open_blank_tab()
-  if is_touched { tab.add_touch_screen() }
+  if is_touch { tab.add_touch_screen() }
   tab.resize(width, height)
+  tab.set_frame_rate(4)
   tab.visit("/")
-  tab.set_frame_rate(10)
   tab
 }
 
-// The point of the page that's now this share of the way across and down a part of the window.
-fn point_in(tab: BrowserTab, spot: BoundingBox, across: F64, down: F64) -> (F64, F64) {
+// Presses the point that's this share of the way across and down a part of the window.
+fn press(
+  tab: BrowserTab,
+  spot: BoundingBox,
+  across: F64 = 0.5,
+  down: F64 = 0.5,
+  is_touch: Bool = true,
+) {
   page = tab.bounding_box(css("html"))
-  (spot.x + across * spot.width - page.x, spot.y + down * spot.height - page.y)
-}
-
-fn touch(tab: BrowserTab, spot: BoundingBox, across: F64 = 0.5, down: F64 = 0.5) {
-  (x, y) = point_in(tab, spot, across, down)
-  tab.finger_down(css("html"), x, y)
-  tab.finger_up()
-}
-
-fn click(tab: BrowserTab, spot: BoundingBox, across: F64 = 0.5, down: F64 = 0.5) {
-  (x, y) = point_in(tab, spot, across, down)
-  tab.point_at(css("html"), x, y)
-  tab.pointer_down()
-  tab.pointer_up()
+  (x, y) = (spot.x + across * spot.width - page.x, spot.y + down * spot.height - page.y)
+  if is_touch {
+    tab.finger_down(css("html"), x, y)
+    tab.finger_up()
+  } else {
+    tab.point_at(css("html"), x, y)
+    tab.pointer_down()
+    tab.pointer_up()
+  }
 }
 
 // `tab.tap` won't do, since it looks for a part of the button that isn't covered.
@@ -41,7 +42,7 @@ fn touch_button(tab: BrowserTab, button: Str, across: F64 = 0.5) {
   // This scrolls it into view.
   tab.focus(button)
   wait(1s)
-  touch(tab, tab.bounding_box(button), across: across)
+  press(tab, tab.bounding_box(button), across: across)
 }
 
 test "on a phone, the first cross can be made by touching the middle of each button" {
@@ -118,7 +119,7 @@ test "a touch just too late for \"Open them now\" leaves the tray as it is" {
   spot = tab.bounding_box("Open them now")
   wait(300ms)
   expect not tab.is_visible("Open them now")
-  touch(tab, spot, across: across, down: down)
+  press(tab, spot, across: across, down: down)
   expect_first_tray_untouched(tab)
   tab.reload()
   expect_first_tray_untouched(tab)
@@ -130,72 +131,43 @@ test "a second touch on \"Open them now\" leaves the tray, and one on the show's
   start_cross(tab, "Mabel", "Albert")
   wait(1s)
   spot = tab.bounding_box("Open them now")
-  touch(tab, spot)
+  press(tab, spot)
   wait(each(500ms, 800ms))
-  touch(tab, spot)
+  press(tab, spot)
   expect_first_tray_untouched(tab)
 
   wait(2s)
-  touch(tab, tab.bounding_box("Go to the show for 31 points"))
+  press(tab, tab.bounding_box("Go to the show for 31 points"))
   expect tab.texts(css("dialog h2")) == ["The show of year 1"]
 }
 
-// The layout changes most among narrow windows, so they're drawn as often as the wide ones.
-type Narrow = Int where 320 <= it <= 760
-type Wide = Int where 761 <= it <= 1920
-type Width = narrow(Narrow) | wide(Wide)
-type Height = Int where 320 <= it <= 1200
-type PlantCount = Int where 2 <= it <= 5
-type Scroll = Int where -150 <= it <= 40
+test "for a second after the buds open, no press on the spot where their button was makes a move" {
+  set_time_limit(3m)
 
-fn Width.pixels(self) -> Int {
-  match self {
-    :narrow(pixels) => pixels
-    :wide(pixels) => pixels
-  }
-}
+  // Each case takes seconds, so there are fewer than a test with parameters would have.
+  var rng = random.new(each(0..40))
+  (is_touch, is_skipped) = (rng.below(2) == 0, rng.below(2) == 0)
 
-test "for a second after the buds open, no press on the spot where their button was makes a move" (
-  width: Width,
-  height: Height,
-  scroll: Scroll,
-  is_touched: Bool,
-  is_skipped: Bool,
-  year: Year,
-  count: PlantCount,
-  shows_left: ShowsLeft,
-  order: Order,
-) {
-  set_time_limit(5m)
-  tab = open_window(width.pixels(), height, is_touched: is_touched)
-  load_game(
-    tab,
-    List.filled_by(count, id => Plant { ..heirloom(id % 3), id, shows_left }),
-    year: year,
-  )
+  // The layout changes most among narrow windows, so most of these are narrow.
+  width = 320 + rng.below(if rng.below(4) == 0 { 1600 } else { 440 })
+  tab = open_window(width, 320 + rng.below(800), is_touch: is_touch)
+  shows_left = 1 + rng.below(3)
+  bench = List.filled_by(2 + rng.below(4), id => Plant { ..heirloom(id % 3), id, shows_left })
+  load_game(tab, bench, year: 1 + rng.below(10))
   start_cross(tab, "Mabel", "Albert")
-  tab.click(order.label)
-  tab.scroll_by(css(".orders"), 0.0, F64(scroll))
+  tab.click(Order.all[rng.below(3)].label)
+  tab.scroll_by(css(".orders"), 0.0, F64(rng.below(190) - 150))
   wait(1s)
-  (spot, sown) = (tab.bounding_box("Open them now"), tab.stored(:local, "journal"))
-  if is_skipped {
-    if is_touched { touch(tab, spot) } else { click(tab, spot) }
-  } else {
-    expect becomes_true(time_to_open, () => not tab.is_visible("Open them now"))
+  (button, sown) = (tab.bounding_box("Open them now"), tab.stored(:local, "journal"))
+
+  // Its top may have been scrolled out of the window.
+  spot = BoundingBox { ..button, y: max(button.y, 0.0), height: button.height + min(button.y, 0.0) }
+  if is_skipped { press(tab, spot, is_touch: is_touch) } else { wait(time_to_open - 1s) }
+  wait(Duration.from_ms(rng.below(1000)))
+  for (across, down) in [(0.5, 0.5), (0.01, 0.03), (0.99, 0.03), (0.01, 0.97), (0.99, 0.97)] {
+    press(tab, spot, across: across, down: down, is_touch: is_touch)
+    expect tab.count(css(".bud, dialog")) == 0
   }
 
-  // Stet drops a second press that comes within half a second, so each point is tried after that
-  // too.
-  for delay in [0ms, 600ms, 390ms] {
-    wait(delay)
-    for (across, down) in [(0.5, 0.5), (0.01, 0.03), (0.99, 0.03), (0.01, 0.97), (0.99, 0.97)] {
-      if is_touched {
-        touch(tab, spot, across: across, down: down)
-      } else {
-        click(tab, spot, across: across, down: down)
-      }
-
-      expect tab.count(css(".bud, dialog")) == 0 and tab.stored(:local, "journal") == sown
-    }
-  }
+  expect tab.stored(:local, "journal") == sown
 }

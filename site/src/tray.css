@@ -23,7 +23,13 @@ li { position: relative; display: flex; flex-direction: column; margin: 0; paddi
 .wanted :global(svg) { flex: none; margin-top: 0.15rem; color: var(--gold); }
 .wanted strong { color: var(--gold); font-weight: 500; }
 .dying-out { color: var(--alarm); }
-.looks { display: flex; gap: 0.3rem; align-items: center; color: var(--faint); font-size: 0.875rem; }
+.looks { display: flex; gap: 0.3rem; justify-content: center; align-items: center; color: var(--faint); font-size: 0.875rem; }
+
+/* The columns are the same before and after the buds open. The gap is more than a scroll bar that
+   appears can shift them by, or than a browser moves a touch to reach the nearest button. */
+.toolbar > .controls { display: grid; flex: 0 1 auto; grid-template-columns: 7.75rem auto; gap: 1.25rem; align-items: center; }
+.controls button { height: auto; padding-block: 0.25rem; white-space: normal; line-height: 1.2; }
+.skip { padding-inline: 0; }
 
 /* A full tray with its figures can be taller than the window. A phone has no room to spare for this. */
 @media (width > 44rem) {

@@ -12,15 +12,7 @@ pub view Tray() {
   <section id="tray" class="panel" aria-label="Seed tray">
     <header class="toolbar">
       if game.is_opening { <Progress/> } else { <Choices/> }
-      // This holds its place while the buds open, so a late press on their button can't land on it.
-      <button
-        id="go-to-show"
-        class="primary"
-        disabled={game.is_opening}
-        on.click={game.go_to_show()}
-      >
-        "Go to the show for {game.garden.entry().points(game.wish)} points"
-      </button>
+      <Controls/>
     </header>
     <OrderButtons/>
     // The wishes and the page's header scroll out of sight above the tray.
@@ -43,7 +35,6 @@ view Progress() {
     <h2>"The buds are opening…"</h2>
     <p class="hint">"{game.open_rings} of {ring_count} rings"</p>
   </div>
-  <button on.click={game.skip_opening()}>"Open them now"</button>
 }
 
 view Choices() {
@@ -65,9 +56,22 @@ view Choices() {
       <p class="hint">"Keep blooms to show, and carriers to breed. The rest go."</p>
     }
   </div>
-  <p class="looks" data-tip="The lens turns a seedling's question marks into answers">
-    <Icon name={icons.search}/>"{game.garden.looks_left.with_noun("look", "looks")} left"
-  </p>
+}
+
+// The count of looks takes over the column of "Open them now", so a late press there makes no move.
+view Controls() {
+  <div class="controls">
+    if game.is_opening {
+      <button class="skip" on.click={game.skip_opening()}>"Open them now"</button>
+    } else {
+      <p class="looks" data-tip="The lens turns a seedling's question marks into answers">
+        <Icon name={icons.search}/>"{game.garden.looks_left.with_noun("look", "looks")} left"
+      </p>
+    }
+    <button id="go-to-show" class="primary" disabled={game.is_opening} on.click={game.go_to_show()}>
+      "Go to the show for {game.garden.entry().points(game.wish)} points"
+    </button>
+  </div>
 }
 
 view OrderButtons() {
