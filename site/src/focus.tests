@@ -1,7 +1,13 @@
 // Where the keyboard's focus is after a choice.
-import test_tabs { BrowserTab, css, open_tab }
+import random
+import test_tabs { BrowserTab, css, open_tab, wait }
+import ./cross { Cross }
 import ./genome { Genome }
-import ./helpers { load_game, raise_seedlings, saved_journal }
+import ./helpers {
+  SavedGarden, heirloom, load_game, load_save, open_window, press_at, raise_seedlings,
+  saved_journal,
+}
+import ./orders { Order }
 import ./plant { Plant }
 
 with test_tabs
@@ -67,4 +73,109 @@ test "the focus stays on a seedling's card, whether or not the lens moves it up 
   }
 
   expect hidden.size == 2
+}
+
+// A button on a card that makes a move.
+data Choice { list: Text, name: Text, button: Text, is_lens: Bool }
+
+// Reads them from the page, so a new kind is tried too.
+fn choices_in(tab: BrowserTab) -> List<Choice> {
+  var found = List<Choice>()
+  for list in ["bench", "tray"] {
+    for at, name in names_in(tab, list) {
+      buttons = ".{list} > li:nth-child({at + 1}) .actions button"
+      for nth in 1..=tab.count(css(buttons)) {
+        target = css("{buttons}:nth-child({nth})")
+        if tab.is_disabled(target) { continue }
+        button = tab.name_of(target)
+        found.push(Choice { list, name, button, is_lens: button.contains("lens") })
+      }
+    }
+  }
+
+  found
+}
+
+test "in any order, each choice by keyboard makes one move, and leaves the focus in its place" {
+  set_time_limit(2m)
+  (order, seed) = (each(Order.all), each(0..4))
+  var rng = random.new(seed)
+  tab = open_tab("/")
+  raise_seedlings(tab, "Mabel", ["Albert", "Ivy"][seed % 2])
+  tab.click(order.label)
+  for _ in 0..20 {
+    choices = choices_in(tab)
+    Choice { list, name, button, is_lens } = choices[rng.below(choices.size)]
+    (earlier, key) = (names_in(tab, list), ["enter", "space"][rng.below(2)])
+    at = earlier.find(name) else panic("it has a card")
+    tab.press_in(button, key)
+    saved = tab.stored(:local, "journal")
+    tab.press(key)
+    expect tab.stored(:local, "journal") == saved
+
+    if is_lens {
+      expect is_on_card(tab, list, name)
+    } else if (earlier.get(at + 1) else earlier[..at].last()) is some(heir) {
+      expect is_on_card(tab, list, heir)
+    } else {
+      expect tab.is_focused(css(".{list}"))
+    }
+  }
+}
+
+// The lens moves a seedling that hides a lot from the end of this tray to its start.
+fn open_sorted_tray(width: Int, height: Int, is_touch: Bool) -> BrowserTab {
+  tab = open_window(width, height, is_touch: is_touch)
+  parent = heirloom(0)
+  load_save(tab, SavedGarden {
+    bench: List.filled_by(4, id => Plant { ..parent, id, is_known: id < 3 }),
+    tray: List.filled_by(9, at => Plant { ..parent, id: 4 + at, is_known: false }),
+    cross: Cross.between(parent.genome, parent.genome),
+  })
+
+  tab.click("Best carriers")
+  tab
+}
+
+// Scrolls the rest of the button's card out of the window, if the page is long enough.
+fn scroll_to_top(tab: BrowserTab, button: Str) {
+  tab.focus(button)
+  tab.scroll_by(button, 0.0, tab.bounding_box(button).y - 40.0)
+  wait(1s)
+}
+
+const far_choices: List<Text> = [
+  "Use the lens on Wren", "Use the lens on Gus", "Use the lens on Alder", "Keep Wren", "Keep Cora",
+  "Set Ivy aside", "Set Alder aside",
+]
+
+test "a choice by touch or mouse doesn't scroll the page" {
+  set_time_limit(3m)
+  (width, height, is_touch) = each((390, 500, true), (900, 320, false))
+  button = each(far_choices)
+  tab = open_sorted_tray(width, height, is_touch)
+  scroll_to_top(tab, button)
+  (page, saved) = (tab.bounding_box(css("html")), tab.stored(:local, "journal"))
+  tray = tab.bounding_box(css(".tray"))
+  press_at(tab, tab.bounding_box(button), is_touch: is_touch)
+  wait(1s)
+  expect tab.stored(:local, "journal") != saved
+
+  // The browser holds the tray still if the bench changes size, and can't scroll past the end.
+  now = tab.bounding_box(css("html"))
+  is_cut_short = now.height < page.height and (now.y + now.height - F64(height)).abs() < 1.0
+  expect now.y == page.y or (tab.bounding_box(css(".tray")).y - tray.y).abs() < 1.0 or is_cut_short
+}
+
+test "after a choice by keyboard, the card that has the focus is in sight" {
+  set_time_limit(3m)
+  (width, height) = each((390, 500), (900, 320))
+  button = each(far_choices)
+  tab = open_sorted_tray(width, height, false)
+  scroll_to_top(tab, button)
+  tab.press("enter")
+  wait(1s)
+  card = tab.bounding_box(css("li:focus"))
+  expect card.y > -1.0 and card.y + card.height < F64(height) + 1.0
+  expect not card.overlaps(tab.bounding_box(css(".wanted")))
 }

@@ -1,5 +1,5 @@
 import json { Json }
-import test_tabs { BrowserTab, css, open_tab }
+import test_tabs { BoundingBox, BrowserTab, css, open_blank_tab, open_tab }
 import ./bloom { outline }
 import ./cross { Cross }
 import ./flower { Flower, rings }
@@ -135,5 +135,34 @@ pub fn open_sandbox() -> BrowserTab {
 pub fn slide(tab: BrowserTab, flower: Flower) {
   for signal in Signal.all {
     tab.type("Reach of {signal.letter}", "{flower.reach(signal)}")
+  }
+}
+
+pub fn open_window(width: Int, height: Int, is_touch: Bool = true) -> BrowserTab {
+  tab = open_blank_tab()
+  if is_touch { tab.add_touch_screen() }
+  tab.resize(width, height)
+  tab.set_frame_rate(4)
+  tab.visit("/")
+  tab
+}
+
+// Presses the point that's this share of the way across and down a part of the window.
+pub fn press_at(
+  tab: BrowserTab,
+  spot: BoundingBox,
+  across: F64 = 0.5,
+  down: F64 = 0.5,
+  is_touch: Bool = true,
+) {
+  page = tab.bounding_box(css("html"))
+  (x, y) = (spot.x + across * spot.width - page.x, spot.y + down * spot.height - page.y)
+  if is_touch {
+    tab.finger_down(css("html"), x, y)
+    tab.finger_up()
+  } else {
+    tab.point_at(css("html"), x, y)
+    tab.pointer_down()
+    tab.pointer_up()
   }
 }

@@ -1,48 +1,19 @@
 // Presses at a point on the screen, which go to whatever is on top there.
 import random
-import test_tabs { BoundingBox, BrowserTab, css, open_blank_tab, wait }
+import test_tabs { BoundingBox, BrowserTab, css, wait }
 import ./cross { Cross }
-import ./helpers { SavedGarden, heirloom, load_game, raise_seedlings, start_cross, store_save }
+import ./helpers { SavedGarden, heirloom, load_game, open_window, press_at, raise_seedlings, start_cross, store_save }
 import ./orders { Order }
 import ./plant { Plant }
 
 with test_tabs
-
-fn open_window(width: Int, height: Int, is_touch: Bool = true) -> BrowserTab {
-  tab = open_blank_tab()
-  if is_touch { tab.add_touch_screen() }
-  tab.resize(width, height)
-  tab.set_frame_rate(4)
-  tab.visit("/")
-  tab
-}
-
-// Presses the point that's this share of the way across and down a part of the window.
-fn press(
-  tab: BrowserTab,
-  spot: BoundingBox,
-  across: F64 = 0.5,
-  down: F64 = 0.5,
-  is_touch: Bool = true,
-) {
-  page = tab.bounding_box(css("html"))
-  (x, y) = (spot.x + across * spot.width - page.x, spot.y + down * spot.height - page.y)
-  if is_touch {
-    tab.finger_down(css("html"), x, y)
-    tab.finger_up()
-  } else {
-    tab.point_at(css("html"), x, y)
-    tab.pointer_down()
-    tab.pointer_up()
-  }
-}
 
 // `tab.tap` won't do, since it looks for a part of the button that isn't covered.
 fn touch_button(tab: BrowserTab, button: Str, across: F64 = 0.5) {
   // This scrolls it into view.
   tab.focus(button)
   wait(1s)
-  press(tab, tab.bounding_box(button), across: across)
+  press_at(tab, tab.bounding_box(button), across: across)
 }
 
 test "on a phone, the first cross can be made by touching the middle of each button" {
@@ -119,7 +90,7 @@ test "a touch just too late for \"Open them now\" leaves the tray as it is" {
   spot = tab.bounding_box("Open them now")
   wait(300ms)
   expect not tab.is_visible("Open them now")
-  press(tab, spot, across: across, down: down)
+  press_at(tab, spot, across: across, down: down)
   expect_first_tray_untouched(tab)
   tab.reload()
   expect_first_tray_untouched(tab)
@@ -131,13 +102,13 @@ test "a second touch on \"Open them now\" leaves the tray, and one on the show's
   start_cross(tab, "Mabel", "Albert")
   wait(1s)
   spot = tab.bounding_box("Open them now")
-  press(tab, spot)
+  press_at(tab, spot)
   wait(each(500ms, 800ms))
-  press(tab, spot)
+  press_at(tab, spot)
   expect_first_tray_untouched(tab)
 
   wait(2s)
-  press(tab, tab.bounding_box("Go to the show for 31 points"))
+  press_at(tab, tab.bounding_box("Go to the show for 31 points"))
   expect tab.texts(css("dialog h2")) == ["The show of year 1"]
 }
 
@@ -162,10 +133,10 @@ test "for a second after the buds open, no press on the spot where their button 
 
   // Its top may have been scrolled out of the window.
   spot = BoundingBox { ..button, y: max(button.y, 0.0), height: button.height + min(button.y, 0.0) }
-  if is_skipped { press(tab, spot, is_touch: is_touch) } else { wait(time_to_open - 1s) }
+  if is_skipped { press_at(tab, spot, is_touch: is_touch) } else { wait(time_to_open - 1s) }
   wait(Duration.from_ms(rng.below(1000)))
   for (across, down) in [(0.5, 0.5), (0.01, 0.03), (0.99, 0.03), (0.01, 0.97), (0.99, 0.97)] {
-    press(tab, spot, across: across, down: down, is_touch: is_touch)
+    press_at(tab, spot, across: across, down: down, is_touch: is_touch)
     expect tab.count(css(".bud, dialog")) == 0
   }
 
