@@ -9,6 +9,8 @@
   text-align: center;
 }
 
+.bench:focus-visible { outline: 2px solid var(--gold); }
+.bench, li { border-radius: 10px; }
 li { display: flex; flex-direction: column; margin: 0; }
 
 .stand { position: relative; height: calc(var(--head-size) + 3.9rem); margin-bottom: 0.4rem; }

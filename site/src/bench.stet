@@ -1,11 +1,12 @@
 // The five pots that last from one year to the next.
+import ./focus
 import ./game
 import ./garden { bench_size }
 import ./plant { Plant }
 import ./plant_card { Head, Label, LensButton }
 
 pub view Bench() {
-  <ul class="bench" aria-label="Your bench" tabindex="-1">
+  <ul id="bench" class="bench" aria-label="Your bench" tabindex="-1">
     for plant in game.garden.bench { <Potted plant={plant}/> }
     for place in game.garden.bench.size..bench_size {
       <li class="vacant">
@@ -17,7 +18,7 @@ pub view Bench() {
 }
 
 view Potted(plant: Plant) {
-  <li class="potted">
+  <li id={focus.card_of(plant)} class="potted" aria-label={plant.name()} tabindex="-1">
     <div class="stand">
       <Head plant={plant}/>
       <Pot is_planted/>
@@ -37,7 +38,10 @@ view ChoosingButtons(plant: Plant) {
       class="small"
       aria-label="Set {plant.name()} aside"
       disabled={game.is_opening}
-      on.click={game.set_aside(plant.id)}
+      on.click={
+        focus.pass_on(plant, game.garden.bench, "bench", event)
+        game.set_aside(plant.id)
+      }
     >
       "Set aside"
     </button>

@@ -46,6 +46,18 @@ test "setting a plant aside passes the focus to the next card, the last, or the 
   expect tab.is_focused(css(".bench"))
 }
 
+test "keeping the tray's only plant leaves the focus on the empty tray" {
+  (tab, parent) = (open_tab("/"), heirloom(0))
+  load_save(tab, SavedGarden {
+    bench: [],
+    tray: [parent],
+    cross: Cross.between(parent.genome, parent.genome),
+  })
+
+  tab.press_in("Keep Mabel", "enter")
+  expect tab.count(css(".tray:focus")) == 1
+}
+
 test "the focus stays on a seedling's card, whether or not the lens moves it up the order" {
   set_time_limit(2m)
   mother = Genome { a: (5, 5), b: (5, 5), c: (5, 5) }
@@ -75,21 +87,15 @@ test "the focus stays on a seedling's card, whether or not the lens moves it up 
   expect hidden.size == 2
 }
 
-// A button on a card that makes a move.
-data Choice { list: Text, name: Text, button: Text, is_lens: Bool }
-
-// Reads them from the page, so a new kind is tried too.
-fn choices_in(tab: BrowserTab) -> List<Choice> {
-  var found = List<Choice>()
-  for list in ["bench", "tray"] {
-    for at, name in names_in(tab, list) {
-      buttons = ".{list} > li:nth-child({at + 1}) .actions button"
-      for nth in 1..=tab.count(css(buttons)) {
-        target = css("{buttons}:nth-child({nth})")
-        if tab.is_disabled(target) { continue }
-        button = tab.name_of(target)
-        found.push(Choice { list, name, button, is_lens: button.contains("lens") })
-      }
+// Each enabled button on a list's cards, with its card's name. They're read from the page, so a new
+// kind is tried too.
+fn choices_in(tab: BrowserTab, list: Str) -> List<(Text, Text)> {
+  var found = List<(Text, Text)>()
+  for at, name in names_in(tab, list) {
+    buttons = ".{list} > li:nth-child({at + 1}) .actions button"
+    for nth in 1..=tab.count(css(buttons)) {
+      target = css("{buttons}:nth-child({nth})")
+      if tab.is_enabled(target) { found.push((name, tab.name_of(target))) }
     }
   }
 
@@ -104,8 +110,9 @@ test "in any order, each choice by keyboard makes one move, and leaves the focus
   raise_seedlings(tab, "Mabel", ["Albert", "Ivy"][seed % 2])
   tab.click(order.label)
   for _ in 0..20 {
-    choices = choices_in(tab)
-    Choice { list, name, button, is_lens } = choices[rng.below(choices.size)]
+    list = if names_in(tab, "bench").size > rng.below(5) { "bench" } else { "tray" }
+    choices = choices_in(tab, list)
+    (name, button) = choices[rng.below(choices.size)]
     (earlier, key) = (names_in(tab, list), ["enter", "space"][rng.below(2)])
     at = earlier.find(name) else panic("it has a card")
     tab.press_in(button, key)
@@ -113,7 +120,7 @@ test "in any order, each choice by keyboard makes one move, and leaves the focus
     tab.press(key)
     expect tab.stored(:local, "journal") == saved
 
-    if is_lens {
+    if button.contains("lens") {
       expect is_on_card(tab, list, name)
     } else if (earlier.get(at + 1) else earlier[..at].last()) is some(heir) {
       expect is_on_card(tab, list, heir)
@@ -145,8 +152,14 @@ fn scroll_to_top(tab: BrowserTab, button: Str) {
 }
 
 const far_choices: List<Text> = [
-  "Use the lens on Wren", "Use the lens on Gus", "Use the lens on Alder", "Keep Wren", "Keep Cora",
-  "Set Ivy aside", "Set Alder aside",
+  "Use the lens on Wren",
+  "Use the lens on Edie",
+  "Use the lens on Gus",
+  "Use the lens on Alder",
+  "Keep Wren",
+  "Keep Cora",
+  "Set Ivy aside",
+  "Set Alder aside",
 ]
 
 test "a choice by touch or mouse doesn't scroll the page" {

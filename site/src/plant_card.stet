@@ -2,6 +2,7 @@
 import icons { Icon }
 import ./bloom { Portrait }
 import ./fertility { Fertility }
+import ./focus
 import ./game
 import ./odds { Hunch }
 import ./plant { Plant }
@@ -77,7 +78,10 @@ pub view LensButton(plant: Plant) {
       aria-label="Use the lens on {plant.name()}"
       data-tip="Spend a look to find out what it hides"
       disabled={game.is_opening or game.garden.looks_left == 0}
-      on.click={game.examine(plant.id)}
+      on.click={
+        focus.stay_on(plant, event)
+        game.examine(plant.id)
+      }
     >
       <Icon name={icons.search}/>
     </button>

@@ -34,7 +34,7 @@ li { position: relative; display: flex; flex-direction: column; margin: 0; paddi
 /* A full tray with its figures can be taller than the window. A phone has no room to spare for this. */
 @media (width > 44rem) {
   .wanted { position: sticky; top: 0; z-index: 3; margin-block: 0.2rem -0.2rem; padding-block: 0.2rem; background: var(--card); }
-  .tray :global(button) { scroll-margin-top: 3rem; }
+  li, .tray :global(button) { scroll-margin-top: 3rem; }
 }
 
 @media (max-width: 44rem) {

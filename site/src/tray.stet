@@ -1,5 +1,6 @@
 // The second half of a year: the seedlings open, and the gardener chooses which to keep.
 import icons { Icon }
+import ./focus
 import ./game
 import ./odds
 import ./orders { Order }
@@ -24,7 +25,7 @@ pub view Tray() {
         " {game.wish.tip()}"
       </span>
     </p>
-    <ul class="tray" tabindex="-1">
+    <ul id="seedlings" class="tray" tabindex="-1">
       for plant in game.arranged_tray { <Seedling plant={plant}/> }
     </ul>
   </section>
@@ -89,7 +90,7 @@ view OrderButtons() {
 }
 
 view Seedling(plant: Plant) {
-  <li>
+  <li id={focus.card_of(plant)} aria-label={plant.name()} tabindex="-1">
     if plant.origin is :gift(giver) { <span class="tag" data-tip="From {giver}"><span>"gift"</span></span> }
     <Head plant={plant} open_rings={game.open_rings}/>
     <Label plant={plant} open_rings={game.open_rings}/>
@@ -99,7 +100,10 @@ view Seedling(plant: Plant) {
         class="small"
         aria-label="Keep {plant.name()}"
         disabled={game.is_opening or game.free_pots == 0}
-        on.click={game.keep(plant.id)}
+        on.click={
+          focus.pass_on(plant, game.arranged_tray, "seedlings", event)
+          game.keep(plant.id)
+        }
       >
         <Icon name={icons.arrow_up}/>"Keep"
       </button>
