@@ -2,7 +2,9 @@
 import random
 import test_tabs { BoundingBox, BrowserTab, css, wait }
 import ./cross { Cross }
-import ./helpers { SavedGarden, heirloom, load_game, open_window, press_at, raise_seedlings, start_cross, store_save }
+import ./helpers {
+  SavedGarden, heirloom, load_game, open_window, press_at, raise_seedlings, start_cross, store_save,
+}
 import ./orders { Order }
 import ./plant { Plant }
 

@@ -91,7 +91,9 @@ view OrderButtons() {
 
 view Seedling(plant: Plant) {
   <li id={focus.card_of(plant)} aria-label={plant.name()} tabindex="-1">
-    if plant.origin is :gift(giver) { <span class="tag" data-tip="From {giver}"><span>"gift"</span></span> }
+    if plant.origin is :gift(giver) {
+      <span class="tag" data-tip="From {giver}"><span>"gift"</span></span>
+    }
     <Head plant={plant} open_rings={game.open_rings}/>
     <Label plant={plant} open_rings={game.open_rings}/>
     if game.order_in_effect == :best_carriers { <PromiseLine plant={plant}/> }

@@ -3,8 +3,8 @@ import ./cross { Cross }
 import ./flower { Flower }
 import ./genome { Genome }
 import ./helpers {
-  SavedGarden, go_to_show, heirloom, load_game, load_save, raise_seedlings, saved_journal,
-  start_cross, start_garden, true_breeding,
+  SavedGarden, all_flowers, go_to_show, heirloom, load_game, load_save, raise_seedlings,
+  saved_journal, start_cross, start_garden, true_breeding,
 }
 import ./plant { Plant }
 import ./shows { Year }
@@ -301,6 +301,43 @@ test "neither a figure nor a place in the tray tells what a seedling hides, unti
   for tab in [one, other] { tab.click("Use the lens on Basil") }
   expect promises_in_tray(one) == ["Alder promises 5 or more", "Basil promises 5"]
   expect promises_in_tray(other) == ["Basil promises 44", "Alder promises 5 or more"]
+}
+
+// For each number of petals that hidden copies can add, a fertile flower and one that it could
+// hide.
+fn flowers_by_gain() -> Map<Int, (Flower, Flower)> {
+  var found = Map<Int, (Flower, Flower)>()
+  flowers = all_flowers()
+  for shown in flowers.filter(it => it.can_bear() and it.can_father()) {
+    for hidden in flowers {
+      if hidden != shown and hidden.a >= shown.a and hidden.b >= shown.b and hidden.c <= shown.c {
+        found[hidden.petals() - shown.petals()] = (shown, hidden)
+      }
+    }
+  }
+
+  found
+}
+
+test "a seedling with question marks says \"or more\" just when it could be more, by however little" {
+  set_time_limit(3m)
+  tab = open_tab("/")
+  tab.store(:local, "tray_order", `"best_carriers"`)
+  cases = flowers_by_gain()
+  expect cases.has(0) and cases.keys().any(gain => 0 < gain <= 5)
+  for gain, (shown, hidden) in cases {
+    mother = true_breeding(shown)
+    father = Genome { a: (shown.a, hidden.a), b: (shown.b, hidden.b), c: (shown.c, hidden.c) }
+    load_save(tab, SavedGarden {
+      bench: [],
+      tray: [Plant { id: 3, genome: mother, is_known: false }],
+      cross: Cross.between(mother, father),
+    })
+
+    expect tab.count(css(".tray .unsure")) > 0
+    expect tab.texts(css(".promise"))
+      == ["promises {shown.petals()}{if gain > 0 { " or more" } else { "" }}"]
+  }
 }
 
 test "in every order, each card's buttons act on its own plant, and the game comes out the same" {
