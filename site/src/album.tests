@@ -1,14 +1,10 @@
-import json
 import test_tabs { css, in_row, open_tab, wait }
 import ./flower { Flower }
-import ./garden { Garden }
 import ./genome { Genome }
+import ./helpers { go_to_show, likeness_of, raise_seedlings, seen_in, start_cross, true_breeding }
 import ./journal { Journal }
 import ./plant { Plant }
-import ./helpers {
-  SavedGarden, go_to_show, likeness_of, raise_seedlings, saved_journal, seen_in, start_cross,
-  true_breeding,
-}
+import ./save_helpers { save_of, saved_journal, spring_garden, store_save }
 
 with test_tabs
 
@@ -74,9 +70,8 @@ test "a plate keeps its plant until a fuller one has opened" {
   tab = open_tab("/")
   parent = Plant { id: 0, genome: Genome { a: (5, 5), b: (6, 6), c: (5, 0) } }
   pressed = Plant { id: 1, genome: true_breeding(Flower { a: 5, b: 5, c: 0 }) }
-  garden = json.decode<Garden>(json.encode(SavedGarden { bench: [parent] }))
   album = Map.of([pressed], plant => (Form.green_eye, plant))
-  tab.store(:local, "journal", json.encode(Journal { garden, album }))
+  store_save(tab, save_of(spring_garden([parent]), rest: Journal { album }))
   start_cross(tab, "Mabel", "Mabel")
   tab.click("Album")
   caption = in_row("green eye", css(".caption"))

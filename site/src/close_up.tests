@@ -2,8 +2,10 @@ import random
 import test_tabs { BrowserTab, css, in_row, open_tab, wait }
 import ./cross { Cross }
 import ./flower { rings }
+import ./garden { garden_of }
 import ./genome { Genome }
-import ./helpers { SavedGarden, go_to_show, load_save, raise_seedlings, start_cross }
+import ./helpers { go_to_show, raise_seedlings, start_cross }
+import ./save_helpers { load_game }
 import ./stock { heirlooms }
 
 with test_tabs
@@ -14,12 +16,9 @@ const plain = Genome { a: (5, 5), b: (4, 4), c: (5, 5) }
 
 // Loads a game whose one seedling, Alder, hasn't been under the lens.
 fn load_seedling(tab: BrowserTab, genome: Genome, mother: Genome, father: Genome) {
-  load_save(tab, SavedGarden {
-    bench: [Plant { id: 0, genome: mother }],
-    tray: [Plant { id: 3, genome, origin: :seed("Mabel", "Mabel"), is_known: false }],
-    cross: Cross.between(mother, father),
-  })
-
+  bench: List<Plant> = [Plant { id: 0, genome: mother }]
+  seedling = Plant { id: 3, genome, origin: :seed("Mabel", "Mabel"), is_known: false }
+  load_game(tab, garden_of(bench, tray: [seedling], cross: Cross.between(mother, father)))
   tab.click("Look at Alder")
 }
 

@@ -1,8 +1,9 @@
 import test_tabs { css, open_tab, wait }
 import ./flower { Flower }
 import ./genome { Genome }
-import ./helpers { drawn_organs, likeness_of, load_game, seen_in, start_cross, true_breeding }
+import ./helpers { drawn_organs, likeness_of, raise_seedlings, seen_in, start_cross, true_breeding }
 import ./plant { Plant }
+import ./save_helpers { load_game, spring_garden }
 
 with test_tabs
 
@@ -47,7 +48,7 @@ test "each picture in the forecast is the fullest seed of its form that this cro
 
   father = Genome { a: (6, 6), b: (6, 6), c: (3, 0), pigment: (:blue, :blue) }
   tab = open_tab("/")
-  load_game(tab, [Plant { id: 0, genome: mother }, Plant { id: 1, genome: father }])
+  load_game(tab, spring_garden([Plant { id: 0, genome: mother }, Plant { id: 1, genome: father }]))
   tab.click("Mabel as mother")
   tab.click("Albert as father")
 
@@ -101,10 +102,9 @@ test "buds that are opened early stay open" {
 
 test "a plant is offered only as the parent that it has the organs for" {
   tab = open_tab("/")
-  no_pollen = `{"id":0,"genome":{"a":[5,5],"b":[4,4],"c":[2,2]}}`
-  no_center = `{"id":1,"genome":{"a":[5,5],"b":[7,7],"c":[5,5]}}`
-  tab.store(:local, "journal", `{"garden":{"bench":[` + no_pollen + "," + no_center + "]}}")
-  tab.reload()
+  no_pollen = Plant { id: 0, genome: true_breeding(Flower { a: 5, b: 4, c: 2 }) }
+  no_center = Plant { id: 1, genome: true_breeding(Flower { a: 5, b: 7, c: 5 }) }
+  load_game(tab, spring_garden([no_pollen, no_center]))
   expect tab.texts(css(".bench .fertility")) == ["mother only", "father only"]
   for (name, variety) in [
     ("Mabel", "Ivory button · 44 petals · mother only"),
@@ -117,7 +117,7 @@ test "a plant is offered only as the parent that it has the organs for" {
   expect tab.is_disabled("Mabel as father") and tab.is_disabled("Albert as mother")
 
   // Each parent's plain copy covers for the other's bold one.
-  helpers.raise_seedlings(tab, "Mabel", "Albert")
+  raise_seedlings(tab, "Mabel", "Albert")
   expect tab.texts(css(".tray .facts"))[..8].all(text => text == "5 petals · fertile")
   expect tab.texts(css(".tray li:first-child .secret")) == ["B7", "C2"]
   expect tab.is_visible("Raised from Mabel × Albert")

@@ -1,10 +1,9 @@
-import json
 import test_tabs { BrowserTab, css, open_tab }
-import ./garden { Garden }
+import ./garden { garden_of }
 import ./genome { Genome }
-import ./helpers { SavedGarden, go_to_show, raise_seedlings, saved_journal, start_garden }
-import ./journal { Journal }
+import ./helpers { go_to_show, raise_seedlings, start_garden }
 import ./plant { Plant }
+import ./save_helpers { save_of, saved_journal, store_save }
 import ./shows { Show }
 
 with test_tabs
@@ -52,9 +51,7 @@ fn end_with(tab: BrowserTab, score: Int) {
   // This has five petals, and wins no rosette in these gardens' first year.
   plain = Plant { id: 0, genome: Genome { a: (5, 5), b: (4, 4), c: (5, 5) } }
   shows: List<Show> = [Show { year: 1, plants: List.filled(score / 5, plain) }]
-  garden =
-    json.decode<Garden>(json.encode(SavedGarden { plot: played.garden.plot, bench: [], shows }))
-  tab.store(:local, "journal", json.encode(Journal { ..played, garden }))
+  store_save(tab, save_of(garden_of([], shows: shows, plot: played.garden.plot), rest: played))
   expect tab.texts(css(".result"))[0].starts_with("{score} points")
 }
 
@@ -65,7 +62,7 @@ fn earlier_best(tab: BrowserTab) -> Text? {
 test "each garden has its own score to beat, and they share the album" {
   set_time_limit(2m)
   tab = open_tab("/")
-  tab.store(:local, "journal", `{"record":1200}`)
+  store_save(tab, `{"record":1200}`)
   start_garden(tab, "27")
   var forms = Set<Text>()
   for (score, best, next) in [

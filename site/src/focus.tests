@@ -1,14 +1,13 @@
 // Where the keyboard's focus is after a choice.
 import random
 import test_tabs { BrowserTab, css, open_tab, wait }
-import ./cross { Cross }
 import ./genome { Genome }
-import ./helpers {
-  SavedGarden, heirloom, load_game, load_save, open_window, press_at, raise_seedlings,
-  saved_journal,
-}
+import ./helpers { open_window, press_at, raise_seedlings }
 import ./orders { Order }
 import ./plant { Plant }
+import ./save_helpers {
+  heirloom, load_game, saved_journal, sown_garden, spring_garden, stored_save,
+}
 
 with test_tabs
 
@@ -47,13 +46,8 @@ test "setting a plant aside passes the focus to the next card, the last, or the 
 }
 
 test "keeping the tray's only plant leaves the focus on the empty tray" {
-  (tab, parent) = (open_tab("/"), heirloom(0))
-  load_save(tab, SavedGarden {
-    bench: [],
-    tray: [parent],
-    cross: Cross.between(parent.genome, parent.genome),
-  })
-
+  tab = open_tab("/")
+  load_game(tab, sown_garden([], tray: [heirloom(0)]))
   tab.press_in("Keep Mabel", "enter")
   expect tab.count(css(".tray:focus")) == 1
 }
@@ -61,13 +55,14 @@ test "keeping the tray's only plant leaves the focus on the empty tray" {
 test "the focus stays on a seedling's card, whether or not the lens moves it up the order" {
   set_time_limit(2m)
   mother = Genome { a: (5, 5), b: (5, 5), c: (5, 5) }
+  bench: List<Plant> = [
+    Plant { id: 0, genome: mother },
+    Plant { id: 1, genome: Genome { ..mother, b: (5, 6) } },
+  ]
   tab = open_tab("/")
   var hidden = Set<Int>()
   for _ in 0..8 {
-    load_game(tab, [
-      Plant { id: 0, genome: mother },
-      Plant { id: 1, genome: Genome { ..mother, b: (5, 6) } },
-    ])
+    load_game(tab, spring_garden(bench))
     raise_seedlings(tab, "Mabel", "Albert")
     tab.click("Best carriers")
     expect names_in(tab, "tray")[0] == "Thimble"
@@ -116,9 +111,9 @@ test "in any order, each choice by keyboard makes one move, and leaves the focus
     (earlier, key) = (names_in(tab, list), ["enter", "space"][rng.below(2)])
     at = earlier.find(name) else panic("it has a card")
     tab.press_in(button, key)
-    saved = tab.stored(:local, "journal")
+    saved = stored_save(tab)
     tab.press(key)
-    expect tab.stored(:local, "journal") == saved
+    expect stored_save(tab) == saved
 
     if button.contains("lens") {
       expect is_on_card(tab, list, name)
@@ -134,12 +129,9 @@ test "in any order, each choice by keyboard makes one move, and leaves the focus
 fn open_sorted_tray(width: Int, height: Int, is_touch: Bool) -> BrowserTab {
   tab = open_window(width, height, is_touch: is_touch)
   parent = heirloom(0)
-  load_save(tab, SavedGarden {
-    bench: List.filled_by(4, id => Plant { ..parent, id, is_known: id < 3 }),
-    tray: List.filled_by(9, at => Plant { ..parent, id: 4 + at, is_known: false }),
-    cross: Cross.between(parent.genome, parent.genome),
-  })
-
+  bench = List.filled_by(4, id => Plant { ..parent, id, is_known: id < 3 })
+  tray = List.filled_by(9, at => Plant { ..parent, id: 4 + at, is_known: false })
+  load_game(tab, sown_garden(bench, tray: tray))
   tab.click("Best carriers")
   tab
 }
@@ -168,11 +160,11 @@ test "a choice by touch or mouse doesn't scroll the page" {
   button = each(far_choices)
   tab = open_sorted_tray(width, height, is_touch)
   scroll_to_top(tab, button)
-  (page, saved) = (tab.bounding_box(css("html")), tab.stored(:local, "journal"))
+  (page, saved) = (tab.bounding_box(css("html")), stored_save(tab))
   tray = tab.bounding_box(css(".tray"))
   press_at(tab, tab.bounding_box(button), is_touch: is_touch)
   wait(1s)
-  expect tab.stored(:local, "journal") != saved
+  expect stored_save(tab) != saved
 
   // The browser holds the tray still if the bench changes size, and can't scroll past the end.
   now = tab.bounding_box(css("html"))

@@ -1,10 +1,10 @@
 import json
-import test_tabs { BrowserTab, css, open_blank_tab, open_tab, wait }
-import ./cross { Cross }
-import ./garden { Garden }
+import test_tabs { BrowserTab, css, open_tab, wait }
 import ./genome { Genome }
-import ./helpers {
-  SavedGarden, heirloom, load_save, raise_seedlings, saved_journal, start_cross, store_save,
+import ./helpers { go_to_show, raise_seedlings, start_cross }
+import ./save_helpers {
+  heirloom, load_game, load_save, open_save, save_of, saved_journal, sown_garden, spring_garden,
+  store_save, stored_save,
 }
 
 with test_tabs
@@ -31,7 +31,7 @@ test "the same cross gives new seeds in each year, in each game, and after a rel
   var pods = List<List<Genome>>()
   for game in 0..6 {
     pods.push(seeds_sown(tab))
-    helpers.go_to_show(tab)
+    go_to_show(tab)
     tab.click("On to year 2")
     pods.push(seeds_sown(tab))
     tab.click("Start over")
@@ -68,11 +68,11 @@ test "two tabs play one game, and a stale answer in one doesn't hold another yea
   other.click("Ivy as mother")
   raise_seedlings(one, "Mabel", "Albert")
   for name in ["Mabel", "Albert", "Ivy"] { other.click("Set {name} aside") }
-  helpers.go_to_show(other)
+  go_to_show(other)
   expect other.is_visible("Show them anyway")
 
   one.click("Keep Ivy")
-  helpers.go_to_show(one)
+  go_to_show(one)
   one.click("On to year 2")
   raise_seedlings(one, "Ivy", "Ivy")
   wait(1s)
@@ -88,7 +88,7 @@ test "an old offer to start over can't clear what has since been bred in another
   expect other.is_visible("This garden again")
 
   raise_seedlings(one, "Mabel", "Albert")
-  helpers.go_to_show(one)
+  go_to_show(one)
   wait(1s)
   expect not other.is_visible("This garden again")
   expect other.texts(css(".standing dd")) == ["2 of 10", "31"]
@@ -108,21 +108,17 @@ fn buttons_of(tab: BrowserTab) -> List<Text> {
 test "whatever a press opens is withdrawn when another tab changes the garden" {
   set_time_limit(3m)
   last = Plant { ..heirloom(0), shows_left: 1 }
-  start = each(
-    SavedGarden { bench: [last] },
-    SavedGarden { bench: [heirloom(0)], cross: Cross.between(last.genome, last.genome) },
-    SavedGarden { bench: [last], cross: Cross.between(last.genome, last.genome) },
-  )
+  start = each(spring_garden([last]), sown_garden([heirloom(0)]), sown_garden([last]))
   tab = open_tab("/")
   tab.resize(each(1280, 390), 800)
-  load_save(tab, start)
+  load_game(tab, start)
   var dialogs = 0
   for button in buttons_of(tab) {
-    load_save(tab, start)
+    load_game(tab, start)
     tab.click(button)
     dialogs += tab.count(css("dialog"))
 
-    store_save(tab, SavedGarden { bench: [heirloom(1)] })
+    store_save(tab, save_of(spring_garden([heirloom(1)])))
     wait(1s)
     expect tab.texts(css("dialog")) == []
     expect saved_journal(tab).garden.bench == [heirloom(1)]
@@ -134,24 +130,22 @@ test "whatever a press opens is withdrawn when another tab changes the garden" {
 test "a saved game whose cross has a sterile parent is refused" {
   tab = open_tab("/")
   raise_seedlings(tab, "Mabel", "Albert")
-  text = tab.stored(:local, "journal") else panic("the game is saved")
-  tab.store(:local, "journal", text.replace(`"c":[5,0]`, `"c":[0,0]`))
-  tab.reload()
+  text = stored_save(tab) else panic("the game is saved")
+  load_save(tab, text.replace(`"c":[5,0]`, `"c":[0,0]`))
   expect tab.is_visible("Choose a mother and a father")
 }
 
 test "a saved game that's refused doesn't take the album and the best score with it" {
   tab = open_tab("/")
   raise_seedlings(tab, "Mabel", "Albert")
-  helpers.go_to_show(tab)
+  go_to_show(tab)
   tab.click("On to year 2")
   tab.click("Start over")
   tab.click("This garden again")
-  text = tab.stored(:local, "journal") else panic("the game is saved")
+  text = stored_save(tab) else panic("the game is saved")
   damaged = text.replace(`"looks_left":3`, `"looks_left":4`)
   expect damaged != text
-  tab.store(:local, "journal", damaged)
-  tab.reload()
+  load_save(tab, damaged)
   tab.click("Album")
   expect tab.texts(css("main h2")) == ["3 of 12 forms raised"]
 
@@ -171,13 +165,6 @@ fn played_journal() -> Journal {
   played.garden.hold_show()
   expect played.album.has(:single) and played.album.size > 1
   played
-}
-
-fn open_save(text: Str) -> BrowserTab {
-  tab = open_blank_tab()
-  tab.store(:local, "journal", text)
-  tab.visit("/")
-  tab
 }
 
 // What the notice about a damaged save says was lost, or none if there's no notice.
@@ -229,6 +216,13 @@ test "a first visit and a save that reads whole get no notice" {
   expect open_save(each(json.encode(played_journal()), `{"record":5}`)).count(css(".toast")) == 0
 }
 
+test "a save may leave out whatever has a default" {
+  tab = open_save(`{"garden":{"bench":[{"id":0,"genome":{"a":[5,5],"b":[4,4],"c":[2,2]}}]}}`)
+  expect tab.count(css(".toast")) == 0
+  plant = Plant { id: 0, genome: Genome { a: (5, 5), b: (4, 4), c: (2, 2) } }
+  expect saved_journal(tab) == Journal { garden: spring_garden([plant]) }
+}
+
 const before_gardens: Str = embed "before_gardens.json"
 
 test "a save from before there were numbered gardens goes on in the classic, with no notice" {
@@ -244,9 +238,7 @@ test "a save from before there were numbered gardens goes on in the classic, wit
 
 // In year 5 of garden 27, with the best scores and the album of `played_journal`.
 fn numbered_save() -> Text {
-  held = List.filled_by(4, at => Show { year: at + 1, plants: [] })
-  in_hand = SavedGarden { plot: :numbered(27), bench: [heirloom(0)], shows: held }
-  json.encode(Journal { ..played_journal(), garden: json.decode<Garden>(json.encode(in_hand)) })
+  save_of(spring_garden([heirloom(0)], year: 5, plot: :numbered(27)), rest: played_journal())
 }
 
 test "a save whose garden can't be read loses the game in hand, and nothing else" {
@@ -315,8 +307,7 @@ test "damage to a save costs only the part that it's in, and the player is told 
   whole = played_journal()
   tab = open_tab("/")
   for Damage { path, save } in damages(json.parse(json.encode(whole)).tree(), 4)[1..] {
-    tab.store(:local, "journal", save.json())
-    tab.reload()
+    load_save(tab, save.json())
     expect tab.texts(css(".standing dd"))
       == if path[0] == "garden" { ["1 of 10", "0"] } else { ["2 of 10", "31"] }
 
@@ -372,25 +363,18 @@ test "the notice names every part that was lost, and none that was read or was n
 
 test "whatever is pressed, the notice goes just when the damaged save has been replaced" {
   set_time_limit(3m)
-  parent = heirloom(0)
-  sown = SavedGarden {
-    bench: [parent],
-    tray: [Plant { ..parent, id: 3, is_known: false }],
-    cross: Cross.between(parent.genome, parent.genome),
-  }
-
+  sown = sown_garden([heirloom(0)], tray: [Plant { ..heirloom(0), id: 3, is_known: false }])
   damaged = each("not json", `{"record":"x","garden":` + json.encode(sown) + "}")
   is_full = each(false, true)
   tab = open_save(damaged)
   var saves = 0
   for button in buttons_of(tab).filter(it => it != "OK" and it != "Dismiss") {
     tab.set_storage_full(false)
-    tab.store(:local, "journal", damaged)
-    tab.reload()
+    load_save(tab, damaged)
     tab.set_storage_full(is_full)
     tab.click(button)
     if button == "Start over" { tab.click("This garden again") }
-    is_saved = tab.stored(:local, "journal") != damaged
+    is_saved = stored_save(tab) != damaged
     expect (told_lost(tab) is none) == is_saved
     if is_saved { saves += 1 }
   }
@@ -403,15 +387,15 @@ test "the notice follows what another tab does to the save" {
   other = open_tab("/")
   for button in ["Start over", "This garden again"] { other.click(button) }
   expect told_lost(one) is none
-  one.store(:local, "journal", "not json")
+  store_save(one, "not json")
   expect told_lost(one) == everything
-  one.store(:local, "journal", unreadable_bench)
+  store_save(one, unreadable_bench)
   expect told_lost(one) == "the game in hand"
 }
 
 test "a move that runs into damage that its tab hadn't heard of tells of it" {
   tab = open_tab("/")
-  tab.store(:local, "journal", unreadable_bench, is_heard: false)
+  store_save(tab, unreadable_bench, is_heard: false)
   raise_seedlings(tab, "Mabel", "Albert")
   expect told_lost(tab) == "the game in hand"
   tab.click("Keep Alder")
@@ -432,7 +416,7 @@ test "a dismissed notice stays away, and leaves the save as it was" {
   tab.click(each("OK", "Dismiss"))
   tab.click("Album")
   wait(1s)
-  expect told_lost(tab) is none and tab.stored(:local, "journal") == unreadable_bench
+  expect told_lost(tab) is none and stored_save(tab) == unreadable_bench
 }
 
 test "the notice is in sight without scrolling, and is read out" {

@@ -1,3 +1,14 @@
+// Only this module can build a Garden that no moves led to, so the page tests get theirs here.
+pub fn garden_of(
+  bench: List<Plant>,
+  tray: List<Plant> = [],
+  cross: Cross? = none,
+  shows: List<Show> = [],
+  plot: Plot = :classic,
+) -> Garden {
+  Garden { plot, bench, tray, cross, shows }
+}
+
 fn sown() -> Garden {
   var garden = Garden()
   expect garden.sow(0, 1, 7)

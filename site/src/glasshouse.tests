@@ -1,10 +1,7 @@
 import test_tabs { css, open_tab, wait }
-import ./cross { Cross }
-import ./helpers {
-  SavedGarden, drawn_organs, likeness_of, load_save, raise_seedlings, saved_journal, seen_in,
-  shapes_of,
-}
+import ./helpers { drawn_organs, likeness_of, raise_seedlings, seen_in, shapes_of }
 import ./plant { Plant }
+import ./save_helpers { heirloom, load_game, saved_journal, sown_garden }
 import ./stock
 
 with test_tabs
@@ -97,10 +94,9 @@ test "on any phone, upright or on its side, each dialog opens at its top with a 
   tab.resize(width, height)
 
   // Plants on their last show make the verdict longer.
-  parent = stock.heirlooms[0]
   bench =
-    List.filled_by(5, id => Plant { id, genome: parent, shows_left: if id == 0 { 3 } else { 1 } })
-  load_save(tab, SavedGarden { bench, cross: Cross.between(parent, parent) })
+    List.filled_by(5, id => Plant { ..heirloom(0), id, shows_left: if id == 0 { 3 } else { 1 } })
+  load_game(tab, sown_garden(bench))
   tab.click(opener)
   wait(1s)
   frame = tab.bounding_box(css("dialog"))

@@ -1,16 +1,9 @@
-import json { Json }
 import test_tabs { BoundingBox, BrowserTab, css, open_blank_tab, open_tab }
 import ./bloom { outline }
-import ./cross { Cross }
 import ./flower { Flower, rings }
 import ./genome { Genome }
-import ./journal { Journal }
 import ./looks { Edge, Hue }
-import ./plant { Plant }
-import ./plot { Plot }
-import ./shows { Show, Year }
 import ./signals { Organ, Signal }
-import ./stock
 
 pub fn all_flowers() -> List<Flower> {
   List.filled_by(512, at => Flower { a: at / 64, b: at / 8 % 8, c: at % 8 })
@@ -71,40 +64,6 @@ pub fn likeness_of(genome: Genome) -> Likeness {
     hues: [genome.hue()],
     edges: [genome.edge()],
   }
-}
-
-pub fn saved_journal(tab: BrowserTab) -> Journal {
-  text = tab.stored(:local, "journal") else panic("the game is saved")
-  json.try_decode<Journal>(text) else panic("the save can be read")
-}
-
-pub fn heirloom(id: Int) -> Plant { Plant { id, genome: stock.heirlooms[id] } }
-
-// Opens a saved game in the spring of `year`, whose earlier shows all had an empty bench.
-pub fn load_game(tab: BrowserTab, bench: List<Plant>, year: Year = 1, plot: Plot = :classic) {
-  held = List.filled_by(year - 1, at => Show { year: at + 1, plants: [] })
-  load_save(tab, SavedGarden { plot, bench, shows: held })
-}
-
-// A Garden's saved form, whose fields a test is free to set.
-pub data SavedGarden {
-  plot: Plot = :classic,
-  bench: List<Plant>,
-  tray: List<Plant> = [],
-  cross: Cross? = none,
-  shows: List<Show> = [],
-}
-
-pub SavedGarden is Json
-
-// The page hears this as another tab's move.
-pub fn store_save(tab: BrowserTab, garden: SavedGarden) {
-  tab.store(:local, "journal", `{"garden":` + json.encode(garden) + "}")
-}
-
-pub fn load_save(tab: BrowserTab, garden: SavedGarden) {
-  store_save(tab, garden)
-  tab.reload()
 }
 
 pub fn start_garden(tab: BrowserTab, number: Str) {

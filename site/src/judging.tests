@@ -1,7 +1,8 @@
 import test_tabs { BrowserTab, css, open_tab }
 import ./genome { Genome }
-import ./helpers { go_to_show, heirloom, likeness_of, load_game, raise_seedlings, seen_in }
+import ./helpers { go_to_show, likeness_of, raise_seedlings, seen_in }
 import ./plant { Plant }
+import ./save_helpers { heirloom, load_game, spring_garden }
 import ./stock { classic }
 
 with test_tabs
@@ -22,7 +23,7 @@ test "the judges name each wish two years ahead, in the same words that they jud
   tab = open_tab("/")
   for year in 1..=last_year {
     ahead = [year, year + 1, year + 2].filter(it => it <= last_year)
-    load_game(tab, [heirloom(0)], year: year)
+    load_game(tab, spring_garden([heirloom(0)], year: year))
     expect tab.texts(css(".wishes span")) == ahead.map(it => labels[it - 1])
     expect tab.texts(css(".wishes span + small")) == ahead.map(it => classic.wish_of(it).tip())
     raise_seedlings(tab, "Mabel", "Mabel")
@@ -115,7 +116,7 @@ test "the verdict and the parade draw the plant that they name, wherever it stoo
   )
   bench = each([single, crimson_double, gold_eye], [crimson_double, gold_eye, single])
   tab = open_tab("/")
-  load_game(tab, bench.map(plant => Plant { ..plant, shows_left: 1 }), year: year)
+  load_game(tab, spring_garden(bench.map(plant => Plant { ..plant, shows_left: 1 }), year: year))
   raise_seedlings(tab, "Mabel", "Mabel")
   go_to_show(tab)
   tab.click("Show them anyway")
@@ -140,7 +141,7 @@ test "the badges and the odds go by this year's wish" {
     (7, "Ivy", "No seed of this cross can win this year's rosette."),
   )
   tab = open_tab("/")
-  load_game(tab, [single, crimson_double, gold_eye], year: year)
+  load_game(tab, spring_garden([single, crimson_double, gold_eye], year: year))
   expect tab.texts(css(".potted:has(.contender) h3")).join(", ") == contenders
   tab.click("Albert as mother")
   tab.click("Albert as father")

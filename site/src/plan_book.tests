@@ -1,9 +1,8 @@
 import test_tabs { BrowserTab, css, open_tab, wait }
-import ./helpers {
-  SavedGarden, go_to_show, likeness_of, load_save, raise_seedlings, seen_in, start_garden,
-  store_save,
-}
+import ./garden { garden_of }
+import ./helpers { go_to_show, likeness_of, raise_seedlings, seen_in, start_garden }
 import ./numbered
+import ./save_helpers { load_game, save_of, store_save, stored_save }
 import ./shows { Show }
 import ./stock { classic }
 
@@ -30,7 +29,7 @@ test "a game that ends at once is offered the plan, and reading it changes nothi
   tab = open_tab("/")
   end_in_first_year(tab)
   expect tab.is_visible("0 points and 0 rosettes") and tab.count(css(".plan")) == 0
-  save = tab.stored(:local, "journal")
+  save = stored_save(tab)
   tab.click("Album")
   album = tab.texts(css("main"))
   tab.click("Glasshouse")
@@ -44,7 +43,7 @@ test "a game that ends at once is offered the plan, and reading it changes nothi
   total = number_in(tab.texts(css(".plan > :last-child"))[0])
   expect total >= 3400 and total == tab.texts(css(".shown .facts")).sum(it => number_in(it)) + 1500
 
-  expect tab.stored(:local, "journal") == save
+  expect stored_save(tab) == save
   expect tab.texts(css(".standing dd")) == ["1 of 10", "0"]
   tab.click("Album")
   expect tab.texts(css("main")) == album
@@ -66,7 +65,7 @@ test "the plan goes when a new game starts, in this tab or another" {
   expect one.is_visible("The head gardener's plan for garden 27")
 
   // It follows even if the tab never sees the game in between.
-  store_save(one, SavedGarden { plot: :numbered(28), bench: [] })
+  store_save(one, save_of(garden_of([], plot: :numbered(28))))
   expect one.is_visible("The head gardener's plan for garden 28")
   expect one.texts(css(".plan h3"))[1]
     == "Year 2: {numbered.stock_of(:numbered(28)).wishes[1].label()}"
@@ -103,7 +102,7 @@ test "each year shows its parents, its bench, its winner and its points, and how
   })
 
   tab = open_tab("/")
-  load_save(tab, SavedGarden { plot, bench: [], shows: held })
+  load_game(tab, garden_of([], shows: held, plot: plot))
   tab.click(offer)
   (won, missed) = ("You won this rosette.", "You missed this rosette.")
   expect tab.texts(css(".mine"))[..4] == [won, missed, won, missed]
@@ -140,11 +139,7 @@ test "the plan opens in view, and can be read on a phone without scrolling sidew
   tab = open_tab("/")
   tab.set_reduced_motion(true)
   tab.resize(width, height)
-  load_save(tab, SavedGarden {
-    bench: [],
-    shows: plan_for(:classic)?.steps.map(it => it.show) else [],
-  })
-
+  load_game(tab, garden_of([], shows: plan_for(:classic)?.steps.map(it => it.show) else []))
   tab.click(offer)
   wait(1s)
   heading = tab.bounding_box(css(".plan h2"))

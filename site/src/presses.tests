@@ -1,12 +1,12 @@
 // Presses at a point on the screen, which go to whatever is on top there.
 import random
 import test_tabs { BoundingBox, BrowserTab, css, wait }
-import ./cross { Cross }
-import ./helpers {
-  SavedGarden, heirloom, load_game, open_window, press_at, raise_seedlings, start_cross, store_save,
-}
+import ./helpers { open_window, press_at, raise_seedlings, start_cross }
 import ./orders { Order }
 import ./plant { Plant }
+import ./save_helpers {
+  heirloom, load_game, save_of, sown_garden, spring_garden, store_save, stored_save,
+}
 
 with test_tabs
 
@@ -43,13 +43,12 @@ test "on a phone, a seedling in the second pot can be examined and set aside" {
 test "on a phone, each button on the bench takes a touch near either end, whatever the bench holds" {
   set_time_limit(3m)
   (count, is_sown) = (each(1..=5), each(false, true))
-  parent = heirloom(0)
-  bench = List.filled_by(count, id => Plant { ..parent, id, is_known: not is_sown })
-  cross = if is_sown { Cross.between(parent.genome, parent.genome) } else { none }
+  bench = List.filled_by(count, id => Plant { ..heirloom(0), id, is_known: not is_sown })
+  save = save_of(if is_sown { sown_garden(bench) } else { spring_garden(bench) })
   tab = open_window(390, 844)
   for name in bench.map(plant => plant.name()) {
     for across in [0.08, 0.92] {
-      store_save(tab, SavedGarden { bench, cross })
+      store_save(tab, save)
       if is_sown {
         touch_button(tab, "Use the lens on {name}", across: across)
         expect tab.is_visible("2 looks left") and not tab.is_visible("Use the lens on {name}")
@@ -126,12 +125,12 @@ test "for a second after the buds open, no press on the spot where their button 
   tab = open_window(width, 320 + rng.below(800), is_touch: is_touch)
   shows_left = 1 + rng.below(3)
   bench = List.filled_by(2 + rng.below(4), id => Plant { ..heirloom(id % 3), id, shows_left })
-  load_game(tab, bench, year: 1 + rng.below(10))
+  load_game(tab, spring_garden(bench, year: 1 + rng.below(10)))
   start_cross(tab, "Mabel", "Albert")
   tab.click(Order.all[rng.below(3)].label)
   tab.scroll_by(css(".orders"), 0.0, F64(rng.below(190) - 150))
   wait(1s)
-  (button, sown) = (tab.bounding_box("Open them now"), tab.stored(:local, "journal"))
+  (button, sown) = (tab.bounding_box("Open them now"), stored_save(tab))
 
   // Its top may have been scrolled out of the window.
   spot = BoundingBox { ..button, y: max(button.y, 0.0), height: button.height + min(button.y, 0.0) }
@@ -142,5 +141,5 @@ test "for a second after the buds open, no press on the spot where their button 
     expect tab.count(css(".bud, dialog")) == 0
   }
 
-  expect tab.stored(:local, "journal") == sown
+  expect stored_save(tab) == sown
 }

@@ -1,10 +1,8 @@
 import test_tabs { BrowserTab, css, open_tab, wait }
-import ./helpers {
-  go_to_show, heirloom, likeness_of, load_game, raise_seedlings, saved_journal, seen_in,
-  start_garden,
-}
+import ./helpers { go_to_show, likeness_of, raise_seedlings, seen_in, start_garden }
 import ./numbered { stock_of }
 import ./plot { Plot }
+import ./save_helpers { heirloom, load_game, saved_journal, spring_garden, stored_save }
 
 with test_tabs
 
@@ -29,8 +27,8 @@ test "every room says which garden it's in, and each choice leads where it says"
 
 test "anything but a number from 1 to 999 is refused, and backing out leaves the game as it was" {
   tab = open_tab("/")
-  load_game(tab, [heirloom(1)], year: 3)
-  (save, screen) = (tab.stored(:local, "journal"), tab.screen())
+  load_game(tab, spring_garden([heirloom(1)], year: 3))
+  (save, screen) = (stored_save(tab), tab.screen())
   tab.click("Start over")
   for typed in ["", "0", "1000", "2.5", "-4", "abc"] {
     tab.type("Garden number", typed)
@@ -41,13 +39,13 @@ test "anything but a number from 1 to 999 is refused, and backing out leaves the
   }
 
   if each(true, false) { tab.click("Keep playing") } else { tab.press("escape") }
-  expect tab.stored(:local, "journal") == save and tab.screen() == screen
+  expect stored_save(tab) == save and tab.screen() == screen
 }
 
 test "a typed number starts that garden, with its heirlooms and its first three wishes" {
   (typed, number) = each(("1", 1), ("999", 999), (" 027 ", 27))
   tab = open_tab("/")
-  load_game(tab, [heirloom(1)], year: 3)
+  load_game(tab, spring_garden([heirloom(1)], year: 3))
   tab.click("Start over")
   tab.type("Garden number", typed)
   tab.press("enter")

@@ -1,12 +1,16 @@
 import test_tabs { BrowserTab, css, open_blank_tab, open_tab, wait }
 import ./cross { Cross }
 import ./flower { Flower }
+import ./garden { garden_of }
 import ./genome { Genome }
 import ./helpers {
-  SavedGarden, all_flowers, go_to_show, heirloom, load_game, load_save, raise_seedlings,
-  saved_journal, start_cross, start_garden, true_breeding,
+  all_flowers, go_to_show, raise_seedlings, start_cross, start_garden, true_breeding,
 }
 import ./plant { Plant }
+import ./save_helpers {
+  heirloom, load_game, open_save, save_of, saved_journal, sown_garden, spring_garden, store_save,
+  stored_save,
+}
 import ./shows { Year }
 
 with test_tabs
@@ -88,7 +92,14 @@ test "at 1280 by 800, this year's wish is in sight from the tray, however full t
   tab = open_tab("/")
   tab.set_reduced_motion(true)
   tab.resize(1280, 800)
-  load_game(tab, List.filled_by(5, id => Plant { ..heirloom(0), id }), year: 8, plot: :numbered(27))
+  load_game(
+    tab,
+    spring_garden(
+      List.filled_by(5, id => Plant { ..heirloom(0), id }),
+      year: 8,
+      plot: :numbered(27),
+    ),
+  )
   raise_seedlings(tab, "Mabel", "Albert")
   for name in tab.texts(css(".bench h3"))[..each(0, 5)] { tab.click("Set {name} aside") }
   expect tab.texts(css(".wanted")) == [
@@ -106,7 +117,7 @@ test "at 1280 by 800, the wish is in sight even when the seedlings' chips take t
   mother = true_breeding(Flower { a: 3, b: 3, c: 5 })
   father = Genome { a: (6, 7), b: (5, 6), c: (2, 3) }
   bench = List.filled_by(5, id => Plant { id, genome: if id == 0 { mother } else { father } })
-  load_game(tab, bench, year: 5)
+  load_game(tab, spring_garden(bench, year: 5))
   raise_seedlings(tab, "Mabel", "Albert")
   for name in tab.texts(css(".bench h3")) { tab.click("Set {name} aside") }
   expect tab.texts(css(".tray .secrets"))[0] == "hides A6/7? B5/6? C2/3?"
@@ -170,7 +181,7 @@ const sure_parents: List<Plant> = [
 
 fn open_sure_pod(year: Year, others: List<Plant> = []) -> BrowserTab {
   tab = open_tab("/")
-  load_game(tab, sure_parents + others, year: year)
+  load_game(tab, spring_garden(sure_parents + others, year: year))
   raise_seedlings(tab, "Mabel", "Albert")
   tab
 }
@@ -243,7 +254,7 @@ const before_orders: Str = embed "before_orders.json"
 
 test "a save from before there were orders opens as sown with no notice, as does a spoiled order" {
   tab = open_blank_tab()
-  tab.store(:local, "journal", before_orders)
+  store_save(tab, before_orders)
   if each(false, true) { tab.store(:local, "tray_order", `"tallest"`) }
   tab.visit("/")
   expect chosen(tab) == ["As sown"] and tab.count(css(".toast")) == 0
@@ -255,7 +266,7 @@ test "next year's buds stay as sown until the last ring opens, whatever order wa
   order = each("Most petals", "Best carriers")
   tab = open_sure_pod(4)
   tab.click(order)
-  load_game(tab, [heirloom(0), heirloom(1)])
+  load_game(tab, spring_garden([heirloom(0), heirloom(1)]))
   start_cross(tab, "Mabel", "Albert")
   sown = saved_journal(tab).garden.tray.map(plant => plant.name())
   wait(4200ms)
@@ -280,14 +291,7 @@ fn open_look_alikes(carrier_id: Int) -> BrowserTab {
     is_known: false,
   })
 
-  tab = open_tab("/", browser: "{carrier_id}")
-  load_save(tab, SavedGarden {
-    bench: [parent],
-    tray,
-    cross: Cross.between(parent.genome, parent.genome),
-  })
-
-  tab
+  open_save(save_of(sown_garden([parent], tray: tray)), browser: "{carrier_id}")
 }
 
 test "neither a figure nor a place in the tray tells what a seedling hides, until the lens does" {
@@ -328,12 +332,8 @@ test "a seedling with question marks says \"or more\" just when it could be more
   for gain, (shown, hidden) in cases {
     mother = true_breeding(shown)
     father = Genome { a: (shown.a, hidden.a), b: (shown.b, hidden.b), c: (shown.c, hidden.c) }
-    load_save(tab, SavedGarden {
-      bench: [],
-      tray: [Plant { id: 3, genome: mother, is_known: false }],
-      cross: Cross.between(mother, father),
-    })
-
+    seedling = Plant { id: 3, genome: mother, is_known: false }
+    load_game(tab, garden_of([], tray: [seedling], cross: Cross.between(mother, father)))
     expect tab.count(css(".tray .unsure")) > 0
     expect tab.texts(css(".promise"))
       == ["promises {shown.petals()}{if gain > 0 { " or more" } else { "" }}"]
@@ -344,7 +344,7 @@ test "in every order, each card's buttons act on its own plant, and the game com
   set_time_limit(2m)
   (plain, tab) = (open_tab("/", browser: "plain"), open_tab("/"))
   for it in [plain, tab] {
-    it.store(:local, "journal", before_orders)
+    store_save(it, before_orders)
     it.click("Set Ivy aside")
   }
 
@@ -359,7 +359,7 @@ test "in every order, each card's buttons act on its own plant, and the game com
     expect tab.texts(css(".bench h3")) == ["Mabel", "Albert", name]
     plain.click("Keep {name}")
     for it in [plain, tab] { it.click("Set {name} aside") }
-    expect tab.stored(:local, "journal") == plain.stored(:local, "journal")
+    expect stored_save(tab) == stored_save(plain)
   }
 
   for _ in 0..3 {
@@ -367,7 +367,7 @@ test "in every order, each card's buttons act on its own plant, and the game com
     at = names_in_tray(tab).find(name) else panic("it's in the tray")
     tab.click(css(".tray > li:nth-child({at + 1}) .actions .icon"))
     plain.click("Use the lens on {name}")
-    expect tab.stored(:local, "journal") == plain.stored(:local, "journal")
+    expect stored_save(tab) == stored_save(plain)
   }
 
   expect tab.is_visible("0 looks left")
@@ -377,10 +377,10 @@ test "choosing an order is no move, so another tab's buds and questions are left
   (one, other) = (open_tab("/"), open_tab("/"))
   start_cross(one, "Mabel", "Albert")
   one.click("Start over")
-  saved = one.stored(:local, "journal")
+  saved = stored_save(one)
   other.click("Best carriers")
   wait(1s)
-  expect one.is_visible("This garden again") and one.stored(:local, "journal") == saved
+  expect one.is_visible("This garden again") and stored_save(one) == saved
   one.click("Keep playing")
   expect one.is_visible("1 of 7 rings") and chosen(one) == ["Best carriers"]
 }
