@@ -1,7 +1,10 @@
 import test_tabs { css, in_row, open_tab, wait }
 import ./flower { Flower }
 import ./genome { Genome }
-import ./helpers { go_to_show, likeness_of, raise_seedlings, seen_in, start_cross, true_breeding }
+import ./helpers {
+  go_to_show, likeness_of, raise_seedlings, seen_in, start_cross, time_for_a_ring, time_to_open,
+  true_breeding,
+}
 import ./journal { Journal }
 import ./plant { Plant }
 import ./save_helpers { save_of, saved_journal, spring_garden, store_save }
@@ -16,7 +19,7 @@ test "new forms are announced once they've opened, and stay in the album after a
   tab.click("Glasshouse")
   start_cross(tab, "Mabel", "Albert")
   expect tab.count(css(".toast")) == 0
-  wait(5s)
+  wait(time_to_open + 50ms)
   expect tab.has_text(css(".toast"), "New in your album: single, semi-double, green eye")
 
   tab.click("Start over")
@@ -56,7 +59,7 @@ test "the album waits for the buds, however they come to open" {
   expect saved_journal(tab).album.size == 3
 
   match each("wait", "skip", "reload") {
-    "wait" => wait(2600ms)
+    "wait" => wait(time_to_open - 2s + 50ms)
     "skip" => for button in ["Glasshouse", "Open them now"] { tab.click(button) }
     else => tab.reload()
   }
@@ -75,7 +78,7 @@ test "a plate keeps its plant until a fuller one has opened" {
   start_cross(tab, "Mabel", "Mabel")
   tab.click("Album")
   caption = in_row("green eye", css(".caption"))
-  wait(4500ms)
+  wait(time_to_open - 50ms)
   expect tab.texts(caption) == ["‘Albert’, 44 petals"]
   wait(100ms)
   expect tab.texts(caption)[0].ends_with(", 49 petals")
@@ -95,6 +98,6 @@ test "until the last ring opens, the whole album looks as it did before the sowi
   for ring in 0..=7 {
     now = (tab.texts(css("main")), tab.count(css("main .organ")), tab.count(css(".missing")))
     expect (now == earlier) == (ring < 7)
-    wait(650ms)
+    wait(time_for_a_ring)
   }
 }

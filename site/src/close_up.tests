@@ -4,7 +4,9 @@ import ./cross { Cross }
 import ./flower { rings }
 import ./garden { garden_of }
 import ./genome { Genome }
-import ./helpers { go_to_show, raise_seedlings, start_cross }
+import ./helpers {
+  go_to_show, names_in, raise_seedlings, start_cross, time_for_a_ring, time_to_open,
+}
 import ./save_helpers { load_game }
 import ./stock { heirlooms }
 
@@ -168,9 +170,9 @@ test "a diagram marks just the copies whose chips have no question mark" {
 test "nothing is marked until the bud has opened, not even on the gift" {
   tab = open_tab("/")
   start_cross(tab, "Mabel", "Ivy")
-  wait(4200ms)
+  wait(time_to_open - time_for_a_ring / 2)
   expect tab.is_visible("6 of 7 rings")
-  names = tab.texts(css(".tray h3"))
+  names = names_in(tab, "tray")
   for name in names {
     tab.click("Look at {name}")
     expect tab.count(css(".carried, .no-ring, .key")) == 0
@@ -222,7 +224,7 @@ test "a tooltip is on a button, or else the keyboard has another way to what it 
   tab.click("Keep Basil")
   var explained = 0
   for place in ["bench", "tray"] {
-    for at, name in tab.texts(css(".{place} h3")) {
+    for at, name in names_in(tab, place) {
       tab.press_in("Look at {name}", "enter")
       for mark in [".tag", ".contender", ".signal-a", ".signal-b", ".signal-c"] {
         target = css(".{place} > li:nth-child({at + 1}) {mark}")

@@ -1,7 +1,9 @@
 import test_tabs { css, open_tab, wait }
 import ./flower { Flower }
 import ./genome { Genome }
-import ./helpers { drawn_organs, likeness_of, raise_seedlings, seen_in, start_cross, true_breeding }
+import ./helpers {
+  drawn_organs, likeness_of, raise_seedlings, seen_in, start_cross, time_for_a_ring, true_breeding,
+}
 import ./plant { Plant }
 import ./save_helpers { load_game, spring_garden }
 
@@ -87,7 +89,7 @@ test "buds open ring by ring, and the diagram keeps pace with the picture" {
       expect tab.texts(css(".tray .facts")).all(text => text == "5 petals")
     }
 
-    wait(650ms)
+    wait(time_for_a_ring)
   }
 }
 

@@ -1,16 +1,12 @@
 import test_tabs { BrowserTab, css, open_tab }
 import ./garden { garden_of }
 import ./genome { Genome }
-import ./helpers { go_to_show, raise_seedlings, start_garden }
+import ./helpers { clear_bench, go_to_show, raise_seedlings, start_garden }
 import ./plant { Plant }
 import ./save_helpers { save_of, saved_journal, store_save }
 import ./shows { Show }
 
 with test_tabs
-
-fn clear_bench(tab: BrowserTab) {
-  for name in tab.texts(css(".bench h3")) { tab.click("Set {name} aside") }
-}
 
 test "a game of ten years ends with the sum of its shows, which becomes the score to beat" {
   set_time_limit(2m)

@@ -2,7 +2,7 @@
 import random
 import test_tabs { BrowserTab, css, open_tab, wait }
 import ./genome { Genome }
-import ./helpers { open_window, press_at, raise_seedlings }
+import ./helpers { names_in, open_window, press_at, raise_seedlings }
 import ./orders { Order }
 import ./plant { Plant }
 import ./save_helpers {
@@ -10,8 +10,6 @@ import ./save_helpers {
 }
 
 with test_tabs
-
-fn names_in(tab: BrowserTab, list: Str) -> List<Text> { tab.texts(css(".{list} h3")) }
 
 fn is_on_card(tab: BrowserTab, list: Str, name: Str) -> Bool {
   at = names_in(tab, list).find(name) else return false

@@ -1,7 +1,7 @@
 import json
 import test_tabs { BrowserTab, css, open_tab, wait }
 import ./genome { Genome }
-import ./helpers { go_to_show, raise_seedlings, start_cross }
+import ./helpers { clear_bench, go_to_show, names_in, open_window, raise_seedlings, start_cross }
 import ./save_helpers {
   heirloom, load_game, load_save, open_save, save_of, saved_journal, sown_garden, spring_garden,
   store_save, stored_save,
@@ -56,7 +56,7 @@ test "starting over asks first, even while the buds are opening" {
 test "starting over asks first while every plant is in the tray" {
   tab = open_tab("/")
   raise_seedlings(tab, "Mabel", "Albert")
-  for name in ["Mabel", "Albert", "Ivy"] { tab.click("Set {name} aside") }
+  clear_bench(tab)
   tab.click("Start over")
   tab.click("Keep playing")
   expect tab.count(css(".tray li")) == 12
@@ -67,7 +67,7 @@ test "two tabs play one game, and a stale answer in one doesn't hold another yea
   other = open_tab("/")
   other.click("Ivy as mother")
   raise_seedlings(one, "Mabel", "Albert")
-  for name in ["Mabel", "Albert", "Ivy"] { other.click("Set {name} aside") }
+  clear_bench(other)
   go_to_show(other)
   expect other.is_visible("Show them anyway")
 
@@ -109,8 +109,7 @@ test "whatever a press opens is withdrawn when another tab changes the garden" {
   set_time_limit(3m)
   last = Plant { ..heirloom(0), shows_left: 1 }
   start = each(spring_garden([last]), sown_garden([heirloom(0)]), sown_garden([last]))
-  tab = open_tab("/")
-  tab.resize(each(1280, 390), 800)
+  tab = open_window(each(1280, 390), 800, is_touch: false)
   load_game(tab, start)
   var dialogs = 0
   for button in buttons_of(tab) {
@@ -229,7 +228,7 @@ test "a save from before there were numbered gardens goes on in the classic, wit
   tab = open_save(before_gardens)
   expect tab.count(css(".toast")) == 0
   expect tab.texts(css(".standing dd")) == ["4 of 10", "535"]
-  expect tab.texts(css(".bench h3")) == ["Linnet"]
+  expect names_in(tab, "bench") == ["Linnet"]
   expect tab.texts(css(".wishes .current span")) == ["Any bloom with 60+ petals"]
   found = saved_journal(tab)
   expect found.garden.plot == :classic and found.album.size == 3
@@ -422,8 +421,8 @@ test "a dismissed notice stays away, and leaves the save as it was" {
 test "the notice is in sight without scrolling, and is read out" {
   set_time_limit(2m)
   (width, height) = each((1280, 800), (320, 568), (568, 320))
-  tab = open_save("not json")
-  tab.resize(width, height)
+  tab = open_window(width, height, is_touch: false)
+  load_save(tab, "not json")
   wait(1s)
   box = tab.bounding_box(css(".toast"))
   expect box.x >= 0.0 and box.x + box.width <= F64(width)

@@ -1,5 +1,7 @@
 import test_tabs { css, open_tab, wait }
-import ./helpers { drawn_organs, likeness_of, raise_seedlings, seen_in, shapes_of }
+import ./helpers {
+  drawn_organs, likeness_of, names_in, open_window, raise_seedlings, seen_in, shapes_of,
+}
 import ./plant { Plant }
 import ./save_helpers { heirloom, load_game, saved_journal, sown_garden }
 import ./stock
@@ -8,7 +10,7 @@ with test_tabs
 
 test "the bench starts with three labeled heirlooms and two empty pots" {
   tab = open_tab("/")
-  expect tab.texts(css(".bench h3")) == ["Mabel", "Albert", "Ivy"]
+  expect names_in(tab, "bench") == ["Mabel", "Albert", "Ivy"]
   expect tab.texts(css(".bench .facts"))
     == ["5 petals · fertile", "13 petals · fertile", "13 petals · fertile"]
   expect tab.texts(css(".bench .secret")) == ["B5", "C0", "A7", "C0", "A7", "B6", "C2"]
@@ -62,8 +64,7 @@ test "each card and close-up draws the plant that it names, as plants move about
 
 test "on a phone everything fits, and a flower's close-up opens in a sheet" {
   set_time_limit(2m)
-  tab = open_tab("/")
-  tab.resize(360, 740)
+  tab = open_window(360, 740, is_touch: false)
   raise_seedlings(tab, "Mabel", "Albert")
   tab.click("Look at Ivy")
   expect tab.is_visible(css("dialog .variety", text: "Primrose green ruff · 13 petals · fertile"))
@@ -77,9 +78,7 @@ test "on a phone everything fits, and a flower's close-up opens in a sheet" {
 
 test "on a short phone, the close-up opens with the whole flower in view" {
   set_time_limit(2m)
-  tab = open_tab("/")
-  tab.set_reduced_motion(true)
-  tab.resize(375, 667)
+  tab = open_window(375, 667, is_touch: false, is_still: true)
   tab.click("Look at Ivy")
   wait(1s)
   expect tab.bounding_box(css("dialog .bloom")).y >= tab.bounding_box(css("dialog")).y
@@ -89,9 +88,7 @@ test "on any phone, upright or on its side, each dialog opens at its top with a 
   set_time_limit(3m)
   (width, height) = each((320, 568), (375, 667), (390, 844), (568, 320), (740, 360))
   opener = each("Look at Ivy", "Start over", "Go to the show for 25 points")
-  tab = open_tab("/")
-  tab.set_reduced_motion(true)
-  tab.resize(width, height)
+  tab = open_window(width, height, is_touch: false, is_still: true)
 
   // Plants on their last show make the verdict longer.
   bench =

@@ -1,3 +1,4 @@
+// Helpers that the page tests share, apart from those for saves. There are no tests here.
 import test_tabs { BoundingBox, BrowserTab, css, open_blank_tab, open_tab }
 import ./bloom { outline }
 import ./flower { Flower, rings }
@@ -66,6 +67,15 @@ pub fn likeness_of(genome: Genome) -> Likeness {
   }
 }
 
+// The names on the cards of the "bench" or the "tray", in order.
+pub fn names_in(tab: BrowserTab, list: Str) -> List<Text> { tab.texts(css(".{list} h3")) }
+
+// This isn't taken from the page's own constant, so that a change of pace is noticed.
+pub const time_for_a_ring = 650ms
+
+// From a sowing until the last ring opens.
+pub const time_to_open = time_for_a_ring * 7
+
 pub fn start_garden(tab: BrowserTab, number: Str) {
   tab.click("Start over")
   tab.type("Garden number", number)
@@ -83,6 +93,10 @@ pub fn raise_seedlings(tab: BrowserTab, mother: Str, father: Str) {
   tab.click("Open them now")
 }
 
+pub fn clear_bench(tab: BrowserTab) {
+  for name in names_in(tab, "bench") { tab.click("Set {name} aside") }
+}
+
 pub fn go_to_show(tab: BrowserTab) { tab.click(css("#go-to-show")) }
 
 pub fn open_sandbox() -> BrowserTab {
@@ -97,9 +111,16 @@ pub fn slide(tab: BrowserTab, flower: Flower) {
   }
 }
 
-pub fn open_window(width: Int, height: Int, is_touch: Bool = true) -> BrowserTab {
+// A still window asks for reduced motion, so that nothing is measured while it's moving.
+pub fn open_window(
+  width: Int,
+  height: Int,
+  is_touch: Bool = true,
+  is_still: Bool = false,
+) -> BrowserTab {
   tab = open_blank_tab()
   if is_touch { tab.add_touch_screen() }
+  if is_still { tab.set_reduced_motion(true) }
   tab.resize(width, height)
   tab.set_frame_rate(4)
   tab.visit("/")

@@ -1,6 +1,8 @@
 import test_tabs { BrowserTab, css, open_tab, wait }
 import ./garden { garden_of }
-import ./helpers { go_to_show, likeness_of, raise_seedlings, seen_in, start_garden }
+import ./helpers {
+  clear_bench, go_to_show, likeness_of, open_window, raise_seedlings, seen_in, start_garden,
+}
 import ./numbered
 import ./save_helpers { load_game, save_of, store_save, stored_save }
 import ./shows { Show }
@@ -13,7 +15,7 @@ const offer = "The head gardener's plan"
 fn end_in_first_year(tab: BrowserTab) {
   expect not tab.is_visible(offer)
   raise_seedlings(tab, "Mabel", "Albert")
-  for name in ["Mabel", "Albert", "Ivy"] { tab.click("Set {name} aside") }
+  clear_bench(tab)
   go_to_show(tab)
   expect not tab.is_visible(offer)
   tab.click("Show them anyway")
@@ -136,9 +138,7 @@ test "each year shows its parents, its bench, its winner and its points, and how
 test "the plan opens in view, and can be read on a phone without scrolling sideways" {
   set_time_limit(3m)
   (width, height) = each((390, 844), (320, 568), (1280, 800))
-  tab = open_tab("/")
-  tab.set_reduced_motion(true)
-  tab.resize(width, height)
+  tab = open_window(width, height, is_touch: false, is_still: true)
   load_game(tab, garden_of([], shows: plan_for(:classic)?.steps.map(it => it.show) else []))
   tab.click(offer)
   wait(1s)

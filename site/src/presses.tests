@@ -1,7 +1,7 @@
 // Presses at a point on the screen, which go to whatever is on top there.
 import random
 import test_tabs { BoundingBox, BrowserTab, css, wait }
-import ./helpers { open_window, press_at, raise_seedlings, start_cross }
+import ./helpers { names_in, open_window, press_at, raise_seedlings, start_cross, time_to_open }
 import ./orders { Order }
 import ./plant { Plant }
 import ./save_helpers {
@@ -36,8 +36,8 @@ test "on a phone, a seedling in the second pot can be examined and set aside" {
   touch_button(tab, "Use the lens on Alder")
   expect tab.is_visible("2 looks left")
   touch_button(tab, "Set Alder aside")
-  expect tab.texts(css(".bench h3")) == ["Mabel", "Basil"]
-  expect tab.texts(css(".tray h3")).last() == "Alder"
+  expect names_in(tab, "bench") == ["Mabel", "Basil"]
+  expect names_in(tab, "tray").last() == "Alder"
 }
 
 test "on a phone, each button on the bench takes a touch near either end, whatever the bench holds" {
@@ -53,7 +53,7 @@ test "on a phone, each button on the bench takes a touch near either end, whatev
         touch_button(tab, "Use the lens on {name}", across: across)
         expect tab.is_visible("2 looks left") and not tab.is_visible("Use the lens on {name}")
         touch_button(tab, "Set {name} aside", across: across)
-        expect tab.texts(css(".tray h3")) == [name]
+        expect names_in(tab, "tray") == [name]
       } else {
         for button in ["{name} as mother", "{name} as father"] {
           was_pressed = tab.attribute(button, "aria-pressed")
@@ -64,8 +64,6 @@ test "on a phone, each button on the bench takes a touch near either end, whatev
     }
   }
 }
-
-const time_to_open = 4550ms
 
 fn expect_first_tray_untouched(tab: BrowserTab) {
   expect tab.texts(css(".standing dd")) == ["1 of 10", "0"] and tab.is_visible("3 looks left")

@@ -1,5 +1,5 @@
 import test_tabs { BrowserTab, css, open_tab, wait }
-import ./helpers { go_to_show, likeness_of, raise_seedlings, seen_in, start_garden }
+import ./helpers { clear_bench, go_to_show, likeness_of, raise_seedlings, seen_in, start_garden }
 import ./numbered { stock_of }
 import ./plot { Plot }
 import ./save_helpers { heirloom, load_game, saved_journal, spring_garden, stored_save }
@@ -93,7 +93,7 @@ test "two browsers in one garden get the same wishes and gifts each year, but th
         == fixed.gifts[min(year - 1, 8)..min(year, 8)].map(gift => gift.genome)
 
       // One browser keeps the first fertile plant, and the other keeps the last.
-      for name in tab.texts(css(".bench h3")) { tab.click("Set {name} aside") }
+      clear_bench(tab)
       fertile = tab.texts(css(".tray li:not(:has(.sterile, .halved)):nth-child(-n + 8) h3"))
       kept = fertile[at * (fertile.size - 1)]
       tab.click("Keep {kept}")

@@ -4,7 +4,8 @@ import ./flower { Flower }
 import ./garden { garden_of }
 import ./genome { Genome }
 import ./helpers {
-  all_flowers, go_to_show, raise_seedlings, start_cross, start_garden, true_breeding,
+  all_flowers, clear_bench, go_to_show, names_in, open_window, raise_seedlings, start_cross,
+  start_garden, time_for_a_ring, time_to_open, true_breeding,
 }
 import ./plant { Plant }
 import ./save_helpers {
@@ -26,8 +27,8 @@ test "a full bench takes no more until a plant is set aside, which can be undone
   tab.click("Keep Cora")
   tab.click("Set Alder aside")
   tab.click("Keep Ivy")
-  expect tab.texts(css(".bench h3")) == ["Mabel", "Albert", "Basil", "Cora", "Ivy"]
-  expect tab.texts(css(".tray h3")) == ["Dot", "Edie", "Finch", "Gus", "Pippin", "Thimble", "Alder"]
+  expect names_in(tab, "bench") == ["Mabel", "Albert", "Basil", "Cora", "Ivy"]
+  expect names_in(tab, "tray") == ["Dot", "Edie", "Finch", "Gus", "Pippin", "Thimble", "Alder"]
 }
 
 test "the lens settles three seedlings' secrets, in the tray or on the bench" {
@@ -89,19 +90,11 @@ test "while the buds are shut, no room can tell one pod from another" {
 
 test "at 1280 by 800, this year's wish is in sight from the tray, however full that is" {
   set_time_limit(2m)
-  tab = open_tab("/")
-  tab.set_reduced_motion(true)
-  tab.resize(1280, 800)
-  load_game(
-    tab,
-    spring_garden(
-      List.filled_by(5, id => Plant { ..heirloom(0), id }),
-      year: 8,
-      plot: :numbered(27),
-    ),
-  )
+  tab = open_window(1280, 800, is_touch: false, is_still: true)
+  bench = List.filled_by(5, id => Plant { ..heirloom(0), id })
+  load_game(tab, spring_garden(bench, year: 8, plot: :numbered(27)))
   raise_seedlings(tab, "Mabel", "Albert")
-  for name in tab.texts(css(".bench h3"))[..each(0, 5)] { tab.click("Set {name} aside") }
+  for name in names_in(tab, "bench")[..each(0, 5)] { tab.click("Set {name} aside") }
   expect tab.texts(css(".wanted")) == [
     "Garden 27, year 8: A double. Three rings of petals, sepals at the rim and nowhere else, and fully fertile.",
   ]
@@ -111,15 +104,13 @@ test "at 1280 by 800, this year's wish is in sight from the tray, however full t
 
 test "at 1280 by 800, the wish is in sight even when the seedlings' chips take two lines" {
   set_time_limit(2m)
-  tab = open_tab("/")
-  tab.set_reduced_motion(true)
-  tab.resize(1280, 800)
+  tab = open_window(1280, 800, is_touch: false, is_still: true)
   mother = true_breeding(Flower { a: 3, b: 3, c: 5 })
   father = Genome { a: (6, 7), b: (5, 6), c: (2, 3) }
   bench = List.filled_by(5, id => Plant { id, genome: if id == 0 { mother } else { father } })
   load_game(tab, spring_garden(bench, year: 5))
   raise_seedlings(tab, "Mabel", "Albert")
-  for name in tab.texts(css(".bench h3")) { tab.click("Set {name} aside") }
+  clear_bench(tab)
   expect tab.texts(css(".tray .secrets"))[0] == "hides A6/7? B5/6? C2/3?"
   expect_wish_in_sight(tab)
 }
@@ -136,8 +127,6 @@ fn expect_wish_in_sight(tab: BrowserTab) {
   }
 }
 
-fn names_in_tray(tab: BrowserTab) -> List<Text> { tab.texts(css(".tray h3")) }
-
 // Reads each card's name, with its figure if it has one.
 fn promises_in_tray(tab: BrowserTab) -> List<Text> {
   tab.texts(css(".tray :is(h3, .promise)"))
@@ -153,7 +142,7 @@ test "the gift and the plants that were set aside are sorted with the seedlings"
   (mother, father) = each(("Mabel", "Albert"), ("Albert", "Ivy"), ("Ivy", "Ivy"))
   tab = open_tab("/")
   raise_seedlings(tab, mother, father)
-  for name in ["Mabel", "Albert", "Ivy"] { tab.click("Set {name} aside") }
+  clear_bench(tab)
   sown: List<Text> = [
     "Alder", "Basil", "Cora", "Dot", "Edie", "Finch", "Gus", "Pippin", "Thimble", "Mabel", "Albert",
     "Ivy",
@@ -188,7 +177,7 @@ fn open_sure_pod(year: Year, others: List<Plant> = []) -> BrowserTab {
 
 test "Aunt Beatrix's gift is the best carrier, and the seedlings that tie follow as sown" {
   tab = open_sure_pod(4)
-  seedlings = names_in_tray(tab)[..8].map(name => "{name} promises 49")
+  seedlings = names_in(tab, "tray")[..8].map(name => "{name} promises 49")
   expect tab.texts(css(".tray .secrets"))[..8].all(chips => chips == "hides A7 B7 C2")
   tab.click("Best carriers")
   expect promises_in_tray(tab) == [Text("Una promises 100")] + seedlings
@@ -197,9 +186,9 @@ test "Aunt Beatrix's gift is the best carrier, and the seedlings that tie follow
 
 test "the beekeeper's gift is the fullest, but only ties as a carrier" {
   tab = open_sure_pod(5)
-  sown = names_in_tray(tab)
+  sown = names_in(tab, "tray")
   tab.click("Most petals")
-  expect names_in_tray(tab) == sown[8..] + sown[..8]
+  expect names_in(tab, "tray") == sown[8..] + sown[..8]
   expect tab.texts(css(".tray .facts"))[0] == "10 petals · father only"
   tab.click("Best carriers")
   expect promises_in_tray(tab) == sown.map(name => "{name} promises 49")
@@ -209,11 +198,11 @@ test "sterile plants lead by their petals, and come last as carriers, with no fi
   green_eye = Plant { id: 2, genome: Genome { a: (5, 7), b: (4, 5), c: (0, 0) } }
   centifolia = Plant { id: 3, genome: true_breeding(Flower { a: 7, b: 7, c: 0 }) }
   tab = open_sure_pod(5, others: [green_eye, centifolia])
-  arrivals = names_in_tray(tab)
+  arrivals = names_in(tab, "tray")
   for name in ["Ivy", "Alder", "Albert"] { tab.click("Set {name} aside") }
 
   tab.click("Most petals")
-  expect names_in_tray(tab)[..4] == ["Alder", "Albert", "Ivy", "Elsie"]
+  expect names_in(tab, "tray")[..4] == ["Alder", "Albert", "Ivy", "Elsie"]
   expect tab.texts(css(".tray .facts"))[..4].map(it => Text(it.cut(' ').0))
     == ["100", "49", "44", "10"]
 
@@ -226,19 +215,19 @@ test "the first card's button keeps the best carrier, and the bench isn't sorted
   tab = open_sure_pod(4)
   tab.click("Best carriers")
   tab.click(css(".tray li:first-child button", text: "Keep"))
-  expect tab.texts(css(".bench h3")) == ["Mabel", "Albert", "Una"]
+  expect names_in(tab, "bench") == ["Mabel", "Albert", "Una"]
   expect tab.count(css(".bench .promise")) == 0
   tab.click("Set Una aside")
-  expect names_in_tray(tab)[0] == "Una" and tab.is_visible("3 looks left")
+  expect names_in(tab, "tray")[0] == "Una" and tab.is_visible("3 looks left")
 }
 
 test "the order lasts through a reload, a show and a new game, and other tabs share it" {
   tab = open_tab("/")
   raise_seedlings(tab, "Mabel", "Albert")
   tab.click("Most petals")
-  fullest_first = names_in_tray(tab)
+  fullest_first = names_in(tab, "tray")
   tab.reload()
-  expect chosen(tab) == ["Most petals"] and names_in_tray(tab) == fullest_first
+  expect chosen(tab) == ["Most petals"] and names_in(tab, "tray") == fullest_first
 
   go_to_show(tab)
   tab.click("On to year 2")
@@ -269,11 +258,11 @@ test "next year's buds stay as sown until the last ring opens, whatever order wa
   load_game(tab, spring_garden([heirloom(0), heirloom(1)]))
   start_cross(tab, "Mabel", "Albert")
   sown = saved_journal(tab).garden.tray.map(plant => plant.name())
-  wait(4200ms)
+  wait(time_to_open - time_for_a_ring / 2)
   expect tab.is_visible("6 of 7 rings") and chosen(tab) == [order]
   expect promises_in_tray(tab) == sown
   wait(1s)
-  expect names_in_tray(tab) != sown
+  expect names_in(tab, "tray") != sown
   expect (tab.count(css(".promise")) > 0) == (order == "Best carriers")
 }
 
@@ -350,13 +339,13 @@ test "in every order, each card's buttons act on its own plant, and the game com
 
   tab.click(each("As sown", "Most petals", "Best carriers"))
   for at in 0..10 {
-    expect names_in_tray(tab).sorted() == names_in_tray(plain).sorted()
-    (card, name) = (".tray > li:nth-child({at + 1})", names_in_tray(tab)[at])
+    expect names_in(tab, "tray").sorted() == names_in(plain, "tray").sorted()
+    (card, name) = (".tray > li:nth-child({at + 1})", names_in(tab, "tray")[at])
     tab.click(css("{card} .head"))
     expect tab.texts(css(".close-up h2")) == ["‘{name}’"]
 
     tab.click(css("{card} .actions button:first-child"))
-    expect tab.texts(css(".bench h3")) == ["Mabel", "Albert", name]
+    expect names_in(tab, "bench") == ["Mabel", "Albert", name]
     plain.click("Keep {name}")
     for it in [plain, tab] { it.click("Set {name} aside") }
     expect stored_save(tab) == stored_save(plain)
@@ -364,7 +353,7 @@ test "in every order, each card's buttons act on its own plant, and the game com
 
   for _ in 0..3 {
     name = tab.texts(css(".tray > li:has(.icon) h3"))[0]
-    at = names_in_tray(tab).find(name) else panic("it's in the tray")
+    at = names_in(tab, "tray").find(name) else panic("it's in the tray")
     tab.click(css(".tray > li:nth-child({at + 1}) .actions .icon"))
     plain.click("Use the lens on {name}")
     expect stored_save(tab) == stored_save(plain)
@@ -398,10 +387,7 @@ test "the keyboard can choose each order, and keeps its place" {
 test "on a phone, each order can be chosen and read without scrolling sideways" {
   set_time_limit(2m)
   width = each(390, 320)
-  tab = open_blank_tab()
-  tab.add_touch_screen()
-  tab.resize(width, 800)
-  tab.visit("/")
+  tab = open_window(width, 800)
   raise_seedlings(tab, "Mabel", "Albert")
   for order in ["Most petals", "As sown", "Best carriers"] {
     tab.tap(order)
