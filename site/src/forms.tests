@@ -1,5 +1,5 @@
 import ./helpers { all_flowers }
-import ./reading { fits }
+import ./reading_helpers { fits }
 
 test "a form's description fits every flower of that form, and no other" {
   form = each(Form.all)

@@ -70,6 +70,12 @@ pub fn likeness_of(genome: Genome) -> Likeness {
 // The names on the cards of the "bench" or the "tray", in order.
 pub fn names_in(tab: BrowserTab, list: Str) -> List<Text> { tab.texts(css(".{list} h3")) }
 
+// Reads the labels of the buttons that can be pressed from the screen, so a new one is tried too.
+pub fn buttons_of(tab: BrowserTab) -> List<Text> {
+  controls = tab.screen().split('[').list()[1..].map(it => Text(it.cut(']').0))
+  controls.filter(it => not it.ends_with(", disabled")).map(it => Text(it.cut(',').0.cut(':').0))
+}
+
 // This isn't taken from the page's own constant, so that a change of pace is noticed.
 pub const time_for_a_ring = 650ms
 

@@ -3,7 +3,7 @@ import ./genome { Genome }
 import ./helpers { all_flowers, true_breeding }
 import ./looks { Cut, Pigment }
 import ./numbered { stock_of }
-import ./reading { fits }
+import ./reading_helpers { fits }
 import ./stock { classic }
 
 const plum_single = Plant {
