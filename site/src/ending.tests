@@ -1,9 +1,9 @@
 import test_tabs { BrowserTab, css, open_tab }
-import ./garden { garden_of }
+import ./garden { Garden, garden_of }
 import ./genome { Genome }
 import ./helpers { clear_bench, go_to_show, raise_seedlings, start_garden }
 import ./plant { Plant }
-import ./save_helpers { save_of, saved_journal, store_save }
+import ./save_helpers { open_save, save_of, saved_journal, store_save, stored_save }
 import ./shows { Show }
 
 with test_tabs
@@ -40,6 +40,24 @@ test "a game of ten years ends with the sum of its shows, which becomes the scor
   expect tab.is_visible("“Keen grower” starts at 1,200. Your best before this was {total}.")
 }
 
+test "an empty bench earns nothing and has no flower, and a new line can be put off" {
+  tab = open_tab("/")
+  raise_seedlings(tab, "Mabel", "Albert")
+  clear_bench(tab)
+  go_to_show(tab)
+  tab.click("Show them anyway")
+  expect tab.texts(css(".verdict dd")) == ["0", "missed", "0"]
+  expect tab.count(css(".verdict :is(figure, .bloom)")) == 0
+  tab.click("See how you did")
+  expect tab.count(css(".parade")) == 1 and tab.count(css(".parade li")) == 0
+
+  (save, ending) = (stored_save(tab), tab.screen())
+  tab.click("Start a new line")
+  expect tab.texts(css("dialog h2")) == ["Start a new line?"]
+  tab.click("Not yet")
+  expect stored_save(tab) == save and tab.screen() == ending
+}
+
 // Stands in for a game that has ended with this score, in the garden that the tab is in.
 fn end_with(tab: BrowserTab, score: Int) {
   played = saved_journal(tab)
@@ -48,7 +66,22 @@ fn end_with(tab: BrowserTab, score: Int) {
   plain = Plant { id: 0, genome: Genome { a: (5, 5), b: (4, 4), c: (5, 5) } }
   shows: List<Show> = [Show { year: 1, plants: List.filled(score / 5, plain) }]
   store_save(tab, save_of(garden_of([], shows: shows, plot: played.garden.plot), rest: played))
-  expect tab.texts(css(".result"))[0].starts_with("{score} points")
+  expect tab.texts(css(".result"))[0].starts_with("{score.with_commas()} points")
+}
+
+test "the ending gives the score's rank, and the next one if there is one" {
+  (score, title, next) = each(
+    (1995, "Keen grower", "“County exhibitor” starts at 2,000."),
+    (2000, "County exhibitor", "“Master breeder” starts at 2,900."),
+    (2895, "County exhibitor", "“Master breeder” starts at 2,900."),
+    (2900, "Master breeder", "“Legend of the glasshouse” starts at 3,400."),
+    (3395, "Master breeder", "“Legend of the glasshouse” starts at 3,400."),
+    (3400, "Legend of the glasshouse", ""),
+  )
+  tab = open_save(save_of(Garden()))
+  end_with(tab, score)
+  expect tab.texts(css(".ending h2")) == [title]
+  expect tab.texts(css(".parade + .hint")).join("") == next
 }
 
 fn earlier_best(tab: BrowserTab) -> Text? {

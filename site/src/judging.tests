@@ -2,7 +2,7 @@ import test_tabs { BrowserTab, css, open_tab }
 import ./genome { Genome }
 import ./helpers { go_to_show, likeness_of, raise_seedlings, seen_in }
 import ./plant { Plant }
-import ./save_helpers { heirloom, load_game, spring_garden }
+import ./save_helpers { heirloom, load_game, open_save, save_of, spring_garden }
 import ./stock { classic }
 
 with test_tabs
@@ -130,6 +130,25 @@ test "the verdict and the parade draw the plant that they name, wherever it stoo
   expect tab.count(css(".parade .won")) == rosettes
   expect tab.texts(css(".result"))
     == [if rosettes == 1 { "246 points and 1 rosette" } else { "96 points and 0 rosettes" }]
+}
+
+test "of two winners that are as full, the one that stands first gets the rosette" {
+  green_eye = Genome { a: (5, 5), b: (4, 4), c: (0, 0) }
+  bench: List<Plant> = [
+    single,
+    Plant { id: 1, genome: green_eye },
+    Plant { id: 2, genome: green_eye },
+  ]
+  tab = open_save(save_of(spring_garden(bench)))
+  raise_seedlings(tab, "Mabel", "Mabel")
+  first = each("Albert", "Ivy")
+  if first == "Ivy" {
+    for move in ["Set Albert aside", "Keep Albert"] { tab.click(move) }
+  }
+
+  go_to_show(tab)
+  expect tab.texts(css(".verdict dd")) == ["93", "150", "243"]
+  expect tab.texts(css(".verdict figcaption")) == ["‘{first}’ · Ivory green eye"]
 }
 
 test "the badges and the odds go by this year's wish" {

@@ -246,6 +246,16 @@ test "the notice names every part that was lost, and none that was read or was n
     == [game_lost, score_lost, plants_lost].filter(part => not part.is_empty())
 }
 
+test "a notice of several losses stays while a mother is chosen, and goes at the sowing" {
+  tab = open_save(`{"garden":7,"record":"x","records":[[27,"x"],[5,800]],"album":[1,2]}`)
+  notice = "Your save was damaged. You've lost what couldn't be read: the game in hand, the classic garden's best score, garden 27's best score and 2 pressed plants."
+  expect tab.is_visible(notice)
+  tab.click("Mabel as mother")
+  expect tab.is_visible(notice)
+  for button in ["Albert as father", "Sow 8 seeds"] { tab.click(button) }
+  expect told_lost(tab) is none and saved_journal(tab).record_in(:numbered(5)) == 800
+}
+
 test "whatever is pressed, the notice goes just when the damaged save has been replaced" {
   set_time_limit(3m)
   sown = sown_garden([heirloom(0)], tray: [Plant { ..heirloom(0), id: 3, is_known: false }])

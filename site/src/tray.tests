@@ -5,7 +5,8 @@ import ./helpers {
   clear_bench, go_to_show, names_in, open_window, raise_seedlings, start_cross, true_breeding,
 }
 import ./plant { Plant }
-import ./save_helpers { heirloom, load_game, saved_journal, spring_garden }
+import ./save_helpers { heirloom, load_game, open_save, save_of, saved_journal, spring_garden }
+import ./shows { Year }
 
 with test_tabs
 
@@ -22,6 +23,46 @@ test "a full bench takes no more until a plant is set aside, which can be undone
   tab.click("Keep Ivy")
   expect names_in(tab, "bench") == ["Mabel", "Albert", "Basil", "Cora", "Ivy"]
   expect names_in(tab, "tray") == ["Dot", "Edie", "Finch", "Gus", "Pippin", "Thimble", "Alder"]
+}
+
+fn heading_and_hint(tab: BrowserTab) -> List<Text> { tab.texts(css(".toolbar :is(h2, .hint)")) }
+
+test "the advice follows the bench as it fills, and moves on in the spring" {
+  tab = open_tab("/")
+  raise_seedlings(tab, "Mabel", "Albert")
+  expect heading_and_hint(tab)
+    == ["Room for 2 more plants", "Keep blooms to show, and carriers to breed. The rest go."]
+  for name in ["Alder", "Basil"] { tab.click("Keep {name}") }
+  expect heading_and_hint(tab)
+    == ["The bench is full", "Set a plant aside to make room for another."]
+
+  go_to_show(tab)
+  tab.click("On to year 2")
+  expect heading_and_hint(tab)[1]
+    == "You get one cross a year. A fertile plant can be both parents."
+}
+
+fn open_fading_singles(count: Int, year: Year) -> BrowserTab {
+  single = true_breeding(Flower { a: 5, b: 4, c: 5 })
+  bench = List.filled_by(count, id => Plant { id, genome: single, shows_left: 1 })
+  tab = open_save(save_of(spring_garden(bench, year: year)))
+  raise_seedlings(tab, "Mabel", "Albert")
+  tab
+}
+
+test "in year 9, the warning that the line will end comes before the advice for a full bench" {
+  tab = open_fading_singles(5, 9)
+  expect names_in(tab, "tray").size == 8
+  expect heading_and_hint(tab)
+    == ["The bench is full", "Keep a mother and a father for next year, or the line ends."]
+}
+
+test "in year 10 there's no gift and no warning, and the show is held with no question" {
+  tab = open_fading_singles(2, 10)
+  expect names_in(tab, "tray").size == 8 and tab.count(css(".tag")) == 0
+  expect heading_and_hint(tab)[1] == "This is the last show, so keep only the best."
+  go_to_show(tab)
+  expect tab.texts(css("dialog h2")) == ["The show of year 10"]
 }
 
 test "the lens settles three seedlings' secrets, in the tray or on the bench" {
