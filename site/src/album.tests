@@ -1,7 +1,10 @@
 import test_tabs { css, in_row, open_tab, wait }
 import ./flower { Flower }
 import ./genome { Genome }
-import ./helpers { go_to_show, likeness_of, raise_seedlings, seen_in, start_cross, time_for_a_ring, time_to_open, true_breeding }
+import ./helpers {
+  go_to_show, likeness_of, raise_seedlings, seen_in, start_cross, time_for_a_ring, time_to_open,
+  true_breeding,
+}
 import ./journal { Journal }
 import ./plant { Plant }
 import ./save_helpers { save_of, saved_journal, spring_garden, store_save }

@@ -1,5 +1,7 @@
 import test_tabs { css }
-import ./helpers { all_flowers, likeness_of, open_sandbox, shapes_of, slide, true_breeding, uniform_flowers }
+import ./helpers {
+  all_flowers, likeness_of, open_sandbox, shapes_of, slide, true_breeding, uniform_flowers,
+}
 import ./sight_helpers { numbers_in, organs_in_sight, points_of }
 
 // Tells an outline by its build, as a player would.

@@ -4,7 +4,9 @@ import ./cross { Cross }
 import ./flower { rings }
 import ./garden { garden_of }
 import ./genome { Genome }
-import ./helpers { go_to_show, names_in, raise_seedlings, start_cross, time_for_a_ring, time_to_open }
+import ./helpers {
+  go_to_show, names_in, raise_seedlings, start_cross, time_for_a_ring, time_to_open,
+}
 import ./save_helpers { load_game }
 import ./stock { heirlooms }
 

@@ -1,7 +1,9 @@
 import test_tabs { css, open_tab, wait }
 import ./flower { Flower }
 import ./genome { Genome }
-import ./helpers { drawn_organs, likeness_of, raise_seedlings, seen_in, start_cross, time_for_a_ring, true_breeding }
+import ./helpers {
+  drawn_organs, likeness_of, raise_seedlings, seen_in, start_cross, time_for_a_ring, true_breeding,
+}
 import ./plant { Plant }
 import ./save_helpers { load_game, spring_garden }
 

@@ -5,7 +5,9 @@ import ./genome { Genome }
 import ./helpers { names_in, open_window, press_at, raise_seedlings }
 import ./orders { Order }
 import ./plant { Plant }
-import ./save_helpers { heirloom, load_game, saved_journal, sown_garden, spring_garden, stored_save }
+import ./save_helpers {
+  heirloom, load_game, saved_journal, sown_garden, spring_garden, stored_save,
+}
 
 with test_tabs
 

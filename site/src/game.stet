@@ -1,30 +1,17 @@
 // The game that's being played, and what the gardener is doing in it.
-import json
-import storage
 import widgets/dialog
 import widgets/toasts
 import ./cross { Cross }
 import ./forms { Form }
 import ./garden { bench_size }
-import ./journal { Journal, Loss }
 import ./orders { Order }
 import ./plant { Plant }
 import ./plot { Plot }
+import ./save { play }
 import ./shows { Show, Wish, Year }
 import ./signals { Reach, ring_count }
 
-const save_key = "journal"
 const time_for_a_ring = 650ms
-
-live saved =
-  storage.slot(save_key, Journal {}, from_text: journal.from_save, on.outside_change: drop_plans())
-
-// What couldn't be read of the save, until a move has replaced it.
-var losses = stored_losses()
-live other_tabs = storage.watch(save_key, on.outside_change: @losses = stored_losses())
-
-// This is saved by itself, since choosing an order isn't a move, here or to another tab.
-live saved_order = storage.slot("tray_order", Order.as_sown)
 
 var selected_id: Int? = none
 pub var is_sheet_open = false
@@ -46,19 +33,18 @@ pub var verdict: Show? = none
 // Whether the gardener is being asked which garden to start over in.
 pub var is_offering_gardens = false
 
-pub live garden = @saved.value.garden
-pub live album = if @is_opening { @earlier_album } else { @saved.value.album }
-pub live record = @saved.value.record_in(@garden.plot)
+pub live garden = save.current.garden
+pub live album = if @is_opening { @earlier_album } else { save.current.album }
+pub live record = save.current.record_in(@garden.plot)
 pub live season = @garden.season()
 pub live year = if @season == :over { @garden.shows.size } else { @garden.year() }
 live stock = @garden.stock()
 pub live wish = wish_of(@garden.year())
 pub live free_pots = bench_size - @garden.bench.size
 pub live is_opening = @open_rings < ring_count
-pub live chosen_order = @saved_order.value
 
 // Any other order would give away what's in the buds.
-pub live order_in_effect = if @is_opening { Order.as_sown } else { @chosen_order }
+pub live order_in_effect = if @is_opening { Order.as_sown } else { save.chosen_order }
 pub live arranged_tray = @order_in_effect.arrange(@garden.tray, @garden.cross)
 pub live selected = find(@selected_id) else @garden.bench.first()
 pub live mother = find(@mother_id)
@@ -66,50 +52,6 @@ pub live father = find(@father_id)
 pub live planned_cross = cross_of(@mother, @father)
 
 pub fn wish_of(year: Year) -> Wish { @stock.wish_of(year) }
-
-fn stored_losses() -> List<Loss> {
-  text = Storage.get(:local, save_key) else return []
-  journal.read_save(text).losses
-}
-
-// Stopping this takes the notice away, if it hasn't been dismissed.
-task tell_of_losses {
-  run while not @losses.is_empty()
-  restart on @losses
-
-  // A screen reader only announces what's added to a list of toasts that's already on the page.
-  await next_draw()
-  _ = await toasts.show_with_button(
-    "Your save was damaged. You've lost what couldn't be read: {journal.describe(@losses)}.",
-    "OK",
-    kind: :warning,
-    duration: 0s,
-  )
-}
-
-// Makes a move and saves it. Every move goes through here, so that the notice stays true.
-fn play<R: Owned>(move: pure fn(edit Journal) -> R) -> R {
-  found = stored_losses()
-  outcome = @saved.change(move)
-  if found != @losses {
-    // This tab missed another's write, so the gardener hasn't been told of this damage yet.
-    @losses = found
-  } else if not found.is_empty() and not @saved.has_failed {
-    replace_damaged_save()
-    @losses = stored_losses()
-  }
-
-  outcome
-}
-
-// The slot writes nothing for a move that changes nothing, such as starting a new game over. This
-// keeps a copy of the damaged text, as the slot would.
-fn replace_damaged_save() {
-  if stored_losses().is_empty() { return }
-  if Storage.set(:local, "{save_key}.unread", Storage.get(:local, save_key)) {
-    _ = Storage.set(:local, save_key, json.encode(@saved.value))
-  }
-}
 
 fn find(id: Int?) -> Plant? { @garden.find(try id) }
 
@@ -180,8 +122,6 @@ fn announce_discoveries() {
   @discoveries = []
 }
 
-pub fn choose_order(order: Order) { @saved_order.set(order) }
-
 pub fn keep(id: Int) {
   if play(it => it.garden.keep(id)) { select(id) }
 }
@@ -223,7 +163,7 @@ pub fn withdraw_gardens() { @is_offering_gardens = false }
 pub fn start_over(plot: Plot) {
   play(it => it.start_over(plot))
   @selected_id = none
-  drop_plans()
+  forget_unfinished()
 }
 
 pub fn start_surprise() {
@@ -231,7 +171,7 @@ pub fn start_surprise() {
 }
 
 // Forgets whatever was half done, since the garden that it was meant for has changed.
-fn drop_plans() {
+pub fn forget_unfinished() {
   (@mother_id, @father_id, @verdict) = (none, none, none)
   close_sheet()
   withdraw_gardens()

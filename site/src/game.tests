@@ -1,7 +1,9 @@
 import test_tabs { BrowserTab, css, open_tab, wait }
 import ./genome { Genome }
 import ./helpers { buttons_of, clear_bench, go_to_show, open_window, raise_seedlings, start_cross }
-import ./save_helpers { heirloom, load_game, save_of, saved_journal, sown_garden, spring_garden, store_save }
+import ./save_helpers {
+  heirloom, load_game, save_of, saved_journal, sown_garden, spring_garden, store_save,
+}
 
 with test_tabs
 

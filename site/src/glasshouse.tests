@@ -1,5 +1,7 @@
 import test_tabs { css, open_tab, wait }
-import ./helpers { drawn_organs, likeness_of, names_in, open_window, raise_seedlings, seen_in, shapes_of }
+import ./helpers {
+  drawn_organs, likeness_of, names_in, open_window, raise_seedlings, seen_in, shapes_of,
+}
 import ./plant { Plant }
 import ./save_helpers { heirloom, load_game, saved_journal, sown_garden }
 import ./stock

@@ -110,7 +110,7 @@ fn read_alone(frame: Str, part: json.Node) -> Journal? {
 }
 
 // Names what was lost, as in "garden 27's best score and 2 pressed plants".
-pub fn describe(losses: [Loss]) -> Text {
+pub fn name_losses(losses: [Loss]) -> Text {
   var names = losses.map(loss => match loss {
     :game => Text("the game in hand")
     :record(plot) => "{plot.name()}'s best score"

@@ -1,6 +1,8 @@
 import test_tabs { BrowserTab, css, open_tab, wait }
 import ./garden { garden_of }
-import ./helpers { clear_bench, go_to_show, likeness_of, open_window, raise_seedlings, seen_in, start_garden }
+import ./helpers {
+  clear_bench, go_to_show, likeness_of, open_window, raise_seedlings, seen_in, start_garden,
+}
 import ./numbered
 import ./save_helpers { load_game, save_of, store_save, stored_save }
 import ./shows { Show }

@@ -4,7 +4,9 @@ import test_tabs { BoundingBox, BrowserTab, css, wait }
 import ./helpers { names_in, open_window, press_at, raise_seedlings, start_cross, time_to_open }
 import ./orders { Order }
 import ./plant { Plant }
-import ./save_helpers { heirloom, load_game, save_of, sown_garden, spring_garden, store_save, stored_save }
+import ./save_helpers {
+  heirloom, load_game, save_of, sown_garden, spring_garden, store_save, stored_save,
+}
 
 with test_tabs
 

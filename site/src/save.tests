@@ -1,9 +1,7 @@
 // Reading a save that's old or damaged, and the notice that says what was lost.
-import json
 import test_tabs { BrowserTab, css, open_tab, wait }
 import ./genome { Genome }
 import ./helpers { buttons_of, go_to_show, names_in, open_window, raise_seedlings, start_cross }
-import ./journal { Journal }
 import ./plant { Plant }
 import ./save_helpers {
   heirloom, load_save, open_save, save_of, saved_journal, sown_garden, spring_garden, store_save,

@@ -4,9 +4,15 @@ import ./cross { Cross }
 import ./flower { Flower }
 import ./garden { garden_of }
 import ./genome { Genome }
-import ./helpers { all_flowers, clear_bench, go_to_show, names_in, open_window, raise_seedlings, start_cross, start_garden, time_for_a_ring, time_to_open, true_breeding }
+import ./helpers {
+  all_flowers, clear_bench, go_to_show, names_in, open_window, raise_seedlings, start_cross,
+  start_garden, time_for_a_ring, time_to_open, true_breeding,
+}
 import ./plant { Plant }
-import ./save_helpers { heirloom, load_game, open_save, save_of, saved_journal, sown_garden, spring_garden, store_save, stored_save }
+import ./save_helpers {
+  heirloom, load_game, open_save, save_of, saved_journal, sown_garden, spring_garden, store_save,
+  stored_save,
+}
 import ./shows { Year }
 
 with test_tabs

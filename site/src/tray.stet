@@ -6,6 +6,7 @@ import ./odds
 import ./orders { Order }
 import ./plant { Plant }
 import ./plant_card { Head, Label, LensButton }
+import ./save
 import ./shows { last_year }
 import ./signals { ring_count }
 
@@ -80,8 +81,8 @@ view OrderButtons() {
     for order in Order.all {
       <button
         class="small"
-        aria-pressed={order == game.chosen_order}
-        on.click={game.choose_order(order)}
+        aria-pressed={order == save.chosen_order}
+        on.click={save.choose_order(order)}
       >
         {order.label}
       </button>
