@@ -1,11 +1,11 @@
 // The forms that the gardener has raised from seed, in this game or an earlier one.
 import ./bloom { Bloom, Portrait }
+import ./buds
 import ./forms { Form }
-import ./game
 
 pub view Album() {
   <section>
-    <h2>"{game.album.size} of {Form.all.size} forms raised"</h2>
+    <h2>"{buds.album.size} of {Form.all.size} forms raised"</h2>
     <p class="hint">
       "Your fullest seedling of each form is pressed here, and stays from one game to the next."
     </p>
@@ -16,7 +16,7 @@ pub view Album() {
 }
 
 view Plate(form: Form) {
-  live pressed = game.album.get(form)
+  live pressed = buds.album.get(form)
 
   <li class="panel" class.missing={@pressed is none}>
     <div class="picture">

@@ -5,6 +5,7 @@ import widgets/toasts
 import widgets/tooltips
 import ./album { Album }
 import ./bloom { Paints }
+import ./dialogs
 import ./ending { Ending }
 import ./game
 import ./garden { Garden }
@@ -54,7 +55,7 @@ view Page() {
         class="ghost icon"
         aria-label="Start over"
         data-tip="Start over"
-        on.click={game.offer_gardens()}
+        on.click={dialogs.offer_gardens()}
       >
         <Icon name={icons.rotate_ccw}/>
       </button>
@@ -69,8 +70,8 @@ view Page() {
         }
       </tabs.Panel>
     </main>
-    if game.verdict is some(show) { <Verdict show={show}/> }
-    if game.is_offering_gardens { <Restart/> }
+    if dialogs.verdict is some(show) { <Verdict show={show}/> }
+    if dialogs.is_offering_gardens { <Restart/> }
     <dialog.ConfirmDialog/>
     <toasts.ToastList/>
     <tooltips.Tooltips/>

@@ -1,4 +1,5 @@
 // The five pots that last from one year to the next.
+import ./buds
 import ./focus
 import ./game
 import ./garden { bench_size }
@@ -37,7 +38,7 @@ view ChoosingButtons(plant: Plant) {
     <button
       class="small"
       aria-label="Set {plant.name()} aside"
-      disabled={game.is_opening}
+      disabled={buds.are_opening}
       on.click={
         focus.pass_on(plant, game.garden.bench, "bench", event)
         game.set_aside(plant.id)

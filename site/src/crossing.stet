@@ -36,7 +36,7 @@ fn heading() -> Text {
 
 fn advice() -> Text {
   if game.planned_cross is not none { return "These are the odds for each seed." }
-  if game.garden.year() == 1 {
+  if game.year == 1 {
     return "Try Mabel with Albert. They look modest, but both hide C0, a C signal that reaches no ring at all."
   }
 

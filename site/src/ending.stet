@@ -1,6 +1,7 @@
 // The end of a game, with the best bloom of each year.
 import icons { Icon }
 import ./bloom { Portrait }
+import ./dialogs
 import ./game
 import ./plan_book { PlanBook }
 import ./ranks { next_rank, rank_of }
@@ -40,7 +41,7 @@ pub view Ending() {
       <button aria-expanded={@is_plan_open} on.click={toggle_plan()}>
         "The head gardener's plan"
       </button>
-      <button class="primary" on.click={game.offer_gardens()}>"Start a new line"</button>
+      <button class="primary" on.click={dialogs.offer_gardens()}>"Start a new line"</button>
     </div>
   </section>
   if @is_plan_open { <PlanBook plot={game.garden.plot}/> }

@@ -51,6 +51,7 @@ pub fn Garden.new(plot: Plot = :classic) -> Garden {
   Garden { plot, bench: List.filled_by(heirloom_count, id => Plant { id, genome: heirlooms[id] }) }
 }
 
+// The year of the next show, or of the tenth once that has been held.
 pub fn Garden.year(self) -> Year { min(@shows.size + 1, last_year) }
 
 pub fn Garden.stock(self) -> Stock { stock_of(@plot) }

@@ -3,7 +3,7 @@
 aside { position: sticky; top: 1rem; max-height: calc(100dvh - 2rem); overflow-y: auto; }
 .done { position: absolute; top: 0.75rem; right: 0.75rem; }
 
-/* game.look_at opens a sheet at the same width. */
+/* selection.look_at opens a sheet at the same width. */
 @media (max-width: 68rem) {
   .glasshouse { grid-template-columns: minmax(0, 1fr); }
   aside { display: none; }

@@ -2,10 +2,12 @@
 import icons { Icon }
 import widgets/dialog
 import ./bench { Bench }
+import ./buds
 import ./close_up { CloseUp }
 import ./crossing { Crossing }
 import ./game
 import ./judging { Wishes }
+import ./selection
 import ./tray { Tray }
 
 pub view Glasshouse() {
@@ -16,17 +18,17 @@ pub view Glasshouse() {
       if game.season == :choosing { <Tray/> } else { <Crossing/> }
     </div>
     <aside class="panel" aria-label="Close-up">
-      if game.selected is some(plant) {
-        <CloseUp plant={plant} open_rings={game.open_rings_of(plant)}/>
+      if selection.plant is some(plant) {
+        <CloseUp plant={plant} open_rings={buds.open_rings_of(plant)}/>
       }
     </aside>
-    if game.is_sheet_open and game.selected is some(plant) {
-      <dialog.Sheet side={:bottom} aria-label="Close-up" on.close={game.close_sheet()}>
+    if selection.is_sheet_open and selection.plant is some(plant) {
+      <dialog.Sheet side={:bottom} aria-label="Close-up" on.close={selection.close_sheet()}>
         // This comes first, since the sheet opens scrolled to whatever has the focus.
-        <button class="done icon" aria-label="Close" on.click={game.close_sheet()}>
+        <button class="done icon" aria-label="Close" on.click={selection.close_sheet()}>
           <Icon name={icons.x}/>
         </button>
-        <CloseUp plant={plant} open_rings={game.open_rings_of(plant)}/>
+        <CloseUp plant={plant} open_rings={buds.open_rings_of(plant)}/>
       </dialog.Sheet>
     }
   </div>

@@ -2,13 +2,12 @@
 import icons { Icon }
 import widgets/dialog
 import ./bloom { Portrait }
+import ./dialogs
 import ./game
 import ./shows { Show, last_year, rosette_points }
 
 // A wish can take two generations to breed for, so the judges give that much notice.
 pub view Wishes() {
-  live this_year = game.garden.year()
-
   <ol class="wishes" aria-label="The judges' wishes">
     <li class="current">
       <Icon name={icons.award}/>
@@ -18,7 +17,7 @@ pub view Wishes() {
         <small>{game.wish.tip()}</small>
       </div>
     </li>
-    for year in @this_year + 1..=min(@this_year + 2, last_year) {
+    for year in game.year + 1..=min(game.year + 2, last_year) {
       <li>
         <div>
           <small>"Year {year}"</small>
@@ -34,7 +33,11 @@ pub view Verdict(show: Show) {
   live wish = game.wish_of(show.year)
   live fading = show.plants.filter(plant => plant.shows_left == 1).map(plant => plant.name())
 
-  <dialog.Dialog class="verdict" aria-label="The judges' verdict" on.close={game.close_verdict()}>
+  <dialog.Dialog
+    class="verdict"
+    aria-label="The judges' verdict"
+    on.close={dialogs.close_verdict()}
+  >
     <h2>"The show of year {show.year}"</h2>
     if show.best(@wish) is some(best) {
       <figure>
@@ -56,7 +59,7 @@ pub view Verdict(show: Show) {
     if not @fading.is_empty() {
       <p class="hint">"That was the last show for {@fading.join(", ")}."</p>
     }
-    <button class="primary" autofocus on.click={game.close_verdict()}>
+    <button class="primary" autofocus on.click={dialogs.close_verdict()}>
       if game.season == :over { "See how you did" } else { "On to year {show.year + 1}" }
     </button>
   </dialog.Dialog>

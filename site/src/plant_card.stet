@@ -1,11 +1,13 @@
 // The pieces of a plant's card, which the bench and the tray share.
 import icons { Icon }
 import ./bloom { Portrait }
+import ./buds
 import ./fertility { Fertility }
 import ./focus
 import ./game
 import ./odds { Hunch }
 import ./plant { Plant }
+import ./selection
 import ./signals { Reach, Signal, ring_count }
 
 pub const badge_meaning = "Can win this year's rosette if it's on the bench"
@@ -14,9 +16,9 @@ pub const badge_meaning = "Can win this year's rosette if it's on the bench"
 pub view Head(plant: Plant, open_rings: Reach = ring_count) {
   <button
     class="plain head"
-    class.selected={game.selected?.id == plant.id}
+    class.selected={selection.plant?.id == plant.id}
     aria-label="Look at {plant.name()}"
-    on.click={game.look_at(plant.id)}
+    on.click={selection.look_at(plant.id)}
   >
     <Portrait plant={plant} open_rings={open_rings}/>
     if open_rings == ring_count and game.wish.is_met_by(plant) {
@@ -66,7 +68,7 @@ view Chip(hunches: [Hunch]) {
 
 pub view LensButton(plant: Plant) {
   // Whether a seedling is in doubt depends on its looks, so every bud has the button.
-  is_offered = if game.is_opening {
+  is_offered = if buds.are_opening {
     not plant.is_known
   } else {
     odds.is_in_doubt(plant, game.garden.cross)
@@ -77,7 +79,7 @@ pub view LensButton(plant: Plant) {
       class="small icon"
       aria-label="Use the lens on {plant.name()}"
       data-tip="Spend a look to find out what it hides"
-      disabled={game.is_opening or game.garden.looks_left == 0}
+      disabled={buds.are_opening or game.garden.looks_left == 0}
       on.click={
         focus.stay_on(plant, event)
         game.examine(plant.id)

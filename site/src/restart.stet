@@ -1,5 +1,6 @@
 // Asks which garden to start over in. It's the only way to give up a game in hand.
 import widgets/dialog
+import ./dialogs
 import ./game
 import ./plot { from_typed, last_number }
 
@@ -13,7 +14,7 @@ pub view Restart() {
     if from_typed(@typed) is some(plot) { game.start_over(plot) } else { @is_refused = true }
   }
 
-  <dialog.Dialog class="restart" aria-label={@question} on.close={game.withdraw_gardens()}>
+  <dialog.Dialog class="restart" aria-label={@question} on.close={dialogs.withdraw_gardens()}>
     <h2>{@question}</h2>
     <p class="hint">
       "You're in {game.garden.plot.name()}. "
@@ -45,7 +46,7 @@ pub view Restart() {
         "A garden's number is a whole number from 1 to {last_number}."
       }
     </p>
-    <button class="primary" autofocus on.click={game.withdraw_gardens()}>
+    <button class="primary" autofocus on.click={dialogs.withdraw_gardens()}>
       if @is_over { "Not yet" } else { "Keep playing" }
     </button>
   </dialog.Dialog>

@@ -1,5 +1,6 @@
 // The second half of a year: the seedlings open, and the gardener chooses which to keep.
 import icons { Icon }
+import ./buds
 import ./focus
 import ./game
 import ./odds
@@ -13,7 +14,7 @@ import ./signals { ring_count }
 pub view Tray() {
   <section id="tray" class="panel" aria-label="Seed tray">
     <header class="toolbar">
-      if game.is_opening { <Progress/> } else { <Choices/> }
+      if buds.are_opening { <Progress/> } else { <Choices/> }
       <Controls/>
     </header>
     <OrderButtons/>
@@ -35,7 +36,7 @@ pub view Tray() {
 view Progress() {
   <div>
     <h2>"The buds are opening…"</h2>
-    <p class="hint">"{game.open_rings} of {ring_count} rings"</p>
+    <p class="hint">"{buds.open_rings} of {ring_count} rings"</p>
   </div>
 }
 
@@ -52,7 +53,7 @@ view Choices() {
       <p class="hint dying-out">"Keep a mother and a father for next year, or the line ends."</p>
     } else if game.free_pots == 0 {
       <p class="hint">"Set a plant aside to make room for another."</p>
-    } else if game.garden.year() == last_year {
+    } else if game.year == last_year {
       <p class="hint">"This is the last show, so keep only the best."</p>
     } else {
       <p class="hint">"Keep blooms to show, and carriers to breed. The rest go."</p>
@@ -63,14 +64,19 @@ view Choices() {
 // The count of looks takes over the column of "Open them now", so a late press there makes no move.
 view Controls() {
   <div class="controls">
-    if game.is_opening {
-      <button class="skip" on.click={game.skip_opening()}>"Open them now"</button>
+    if buds.are_opening {
+      <button class="skip" on.click={buds.open_now()}>"Open them now"</button>
     } else {
       <p class="looks" data-tip="The lens turns a seedling's question marks into answers">
         <Icon name={icons.search}/>"{game.garden.looks_left.with_noun("look", "looks")} left"
       </p>
     }
-    <button id="go-to-show" class="primary" disabled={game.is_opening} on.click={game.go_to_show()}>
+    <button
+      id="go-to-show"
+      class="primary"
+      disabled={buds.are_opening}
+      on.click={game.go_to_show()}
+    >
       "Go to the show for {game.garden.entry().points(game.wish)} points"
     </button>
   </div>
@@ -95,14 +101,14 @@ view Seedling(plant: Plant) {
     if plant.origin is :gift(giver) {
       <span class="tag" data-tip="From {giver}"><span>"gift"</span></span>
     }
-    <Head plant={plant} open_rings={game.open_rings}/>
-    <Label plant={plant} open_rings={game.open_rings}/>
-    if game.order_in_effect == :best_carriers { <PromiseLine plant={plant}/> }
+    <Head plant={plant} open_rings={buds.open_rings}/>
+    <Label plant={plant} open_rings={buds.open_rings}/>
+    if buds.order == :best_carriers { <PromiseLine plant={plant}/> }
     <div class="actions">
       <button
         class="small"
         aria-label="Keep {plant.name()}"
-        disabled={game.is_opening or game.free_pots == 0}
+        disabled={buds.are_opening or game.free_pots == 0}
         on.click={
           focus.pass_on(plant, game.arranged_tray, "seedlings", event)
           game.keep(plant.id)
