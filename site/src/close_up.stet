@@ -32,7 +32,7 @@ pub view CloseUp(plant: Plant, open_rings: Reach = ring_count) {
       flower={plant.flower()}
       hue={plant.genome.hue()}
       edge={plant.genome.edge()}
-      carried={if @is_open { odds.known_promise(plant, game.garden.cross) } else { none }}
+      carried={if @is_open { odds.marked_copies(plant, game.garden.cross) } else { none }}
       open_rings={open_rings}
     />
     if @is_open { <Genes plant={plant}/> }

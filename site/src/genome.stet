@@ -41,7 +41,7 @@ pub fn Genome.flower(self) -> Flower {
 }
 
 // The flower that the carried copies would make, if they all showed.
-pub fn Genome.promise(self) -> Flower {
+pub fn Genome.carried_flower(self) -> Flower {
   claim result.a == max(@a.0, @a.1) and result.b == max(@b.0, @b.1) and result.c == min(@c.0, @c.1)
 
   Flower { a: @carried(:a), b: @carried(:b), c: @carried(:c) }
@@ -53,5 +53,7 @@ pub fn Genome.edge(self) -> Edge { looks.edge_of(@cut.0, @cut.1) }
 
 // What a plant hides is never a loss: those copies would keep every ring of petals that it has.
 pub proof fn carried_copies_are_no_plainer(genome: Genome, ring: signals.Ring) {
-  claim if genome.flower().organ_in(ring) == :petal { genome.promise().organ_in(ring) == :petal }
+  claim if genome.flower().organ_in(ring) == :petal {
+    genome.carried_flower().organ_in(ring) == :petal
+  }
 }

@@ -66,8 +66,7 @@ pub fn pairs<T: Copy>(mother: (T, T), father: (T, T)) -> List<(T, T)> {
 
 fn percent(part: Size, whole: Size) -> Int { (200 * part + whole) / (2 * whole) }
 
-// What the gardener can tell that a plant hides of one signal. A plant that isn't known yet is a
-// seedling of this year's cross.
+// What the gardener can tell that a plant hides of one signal.
 pub fn hunches(subject: Plant, signal: Signal, this_year: Cross?) -> List<Hunch> {
   spec carried = subject.genome.carried(signal)
   claim if subject.is_known {
@@ -79,14 +78,7 @@ pub fn hunches(subject: Plant, signal: Signal, this_year: Cross?) -> List<Hunch>
   }
 
   shown = subject.genome.shown(signal)
-  if not subject.is_known and this_year is some(pairing) { return deduce(pairing, signal, shown) }
-  reach = subject.genome.carried(signal)
-  if reach == shown { [] } else { [Hunch { signal, reach, percent: 100 }] }
-}
-
-// This is given only what a seedling shows, so it can't give away a secret.
-fn deduce(pairing: Cross, signal: Signal, shown: Reach) -> List<Hunch> {
-  possible = carried_behind(pairing, signal, shown)
+  possible = possible_copies(subject, signal, this_year)
   List
     .filled_by(ring_count + 1, reach => Reach(reach))
     .filter(reach => reach != shown and possible.has(reach))
@@ -97,7 +89,19 @@ fn deduce(pairing: Cross, signal: Signal, shown: Reach) -> List<Hunch> {
     })
 }
 
-// Lists the equally likely copies that a seedling could carry behind the one that it shows.
+// Lists the equally likely copies that a plant could be carrying, for all the gardener knows. The
+// chips, the marks and the promise all go by this. A plant that isn't known yet is a seedling of
+// this year's cross, and if its parents can't give it, as in a save that's edited by hand, the list
+// is empty.
+pub fn possible_copies(subject: Plant, signal: Signal, this_year: Cross?) -> List<Reach> {
+  if not subject.is_known and this_year is some(pairing) {
+    return carried_behind(pairing, signal, subject.genome.shown(signal))
+  }
+
+  [subject.genome.carried(signal)]
+}
+
+// This is given only what a seedling shows, so it can't give away a secret.
 fn carried_behind(pairing: Cross, signal: Signal, shown: Reach) -> List<Reach> {
   pairs(pairing.mother.copies(signal), pairing.father.copies(signal))
     .filter(copies => plainer(signal, copies) == shown)
@@ -116,8 +120,8 @@ pub fn is_in_doubt(subject: Plant, this_year: Cross?) -> Bool {
 
 // The hidden copies that a plant's diagram marks. Where none is certain, this has the reach that
 // shows.
-pub fn known_promise(subject: Plant, this_year: Cross?) -> Flower {
-  claim if subject.is_known { result == subject.genome.promise() }
+pub fn marked_copies(subject: Plant, this_year: Cross?) -> Flower {
+  claim if subject.is_known { result == subject.genome.carried_flower() }
 
   Flower {
     a: known_reach(subject, :a, this_year),
@@ -133,7 +137,7 @@ fn known_reach(subject: Plant, signal: Signal, this_year: Cross?) -> Reach {
 
 // A diagram marks a signal's hidden copy exactly when the gardener is sure of it.
 pub proof fn marks_follow_the_chips(subject: Plant, signal: Signal, this_year: Cross?) {
-  spec marked = known_promise(subject, this_year).reach(signal)
+  spec marked = marked_copies(subject, this_year).reach(signal)
   spec chip = hunches(subject, signal, this_year)
   claim (marked != subject.genome.shown(signal)) == any hunch in chip { hunch.percent == 100 }
   claim every hunch in chip { (hunch.reach == marked) == (hunch.percent == 100) }
@@ -143,7 +147,7 @@ pub proof fn marks_follow_the_chips(subject: Plant, signal: Signal, this_year: C
 pub proof fn marks_never_mislead(pairing: Cross, seedling: Plant, signal: Signal) {
   require is_child(seedling.genome, pairing.mother, pairing.father)
 
-  spec marked = known_promise(seedling, pairing).reach(signal)
+  spec marked = marked_copies(seedling, pairing).reach(signal)
   claim marked == seedling.genome.shown(signal) or marked == seedling.genome.carried(signal)
 
   the_truth_is_never_ruled_out(pairing, seedling.genome, signal)
@@ -163,55 +167,48 @@ pub proof fn only_the_lens_tells(pairing: Cross, one: Plant, other: Plant, signa
   require not one.is_known and not other.is_known and one.flower() == other.flower()
   claim hunches(one, signal, pairing) == hunches(other, signal, pairing)
   claim is_in_doubt(one, pairing) == is_in_doubt(other, pairing)
-  claim known_promise(one, pairing) == known_promise(other, pairing)
+  claim marked_copies(one, pairing) == marked_copies(other, pairing)
   claim promise_of(one, pairing) == promise_of(other, pairing)
 }
 
 // What a plant promises, as far as the gardener can tell. A sterile one can pass nothing on.
 pub fn promise_of(subject: Plant, this_year: Cross?) -> Promise? {
-  spec truth = subject.genome.promise().petals()
+  spec truth = subject.genome.carried_flower().petals()
   claim (result is none) == (not subject.flower().can_bear() and not subject.flower().can_father())
   claim if subject.is_known and result is some(it) { it.least == truth and it.most == truth }
   claim if result is some(it) { it.least >= 0 }
 
   if subject.flower().is_sterile() { return none }
 
-  extremes = extremes_of(subject, this_year)
-  Promise { least: extremes.flower().petals(), most: extremes.promise().petals() }
+  Extremes { poorest, fullest } = extremes_of(subject, this_year)
+  Promise { least: poorest.petals(), most: fullest.petals() }
 }
 
-// The plainer of each pair make the poorest flower that a plant could hide, and the bolder make the
-// fullest.
-fn extremes_of(subject: Plant, this_year: Cross?) -> Genome {
-  Genome {
-    a: carried_range(subject, :a, this_year),
-    b: carried_range(subject, :b, this_year),
-    c: carried_range(subject, :c, this_year),
+// Two flowers that a plant could be hiding, with every other between them.
+data Extremes { poorest: Flower, fullest: Flower }
+
+fn extremes_of(subject: Plant, this_year: Cross?) -> Extremes {
+  a = carried_range(subject, :a, this_year)
+  b = carried_range(subject, :b, this_year)
+  c = carried_range(subject, :c, this_year)
+  Extremes {
+    poorest: Flower { a: plainer(:a, a), b: plainer(:b, b), c: plainer(:c, c) },
+    fullest: Flower { a: bolder(:a, a), b: bolder(:b, b), c: bolder(:c, c) },
   }
 }
 
-// The shortest and the longest copy that a plant could be carrying, for all the gardener knows.
+// The shortest and the longest of the possible copies. With none, a plant is taken to hide nothing.
 fn carried_range(subject: Plant, signal: Signal, this_year: Cross?) -> (Reach, Reach) {
-  if not subject.is_known and this_year is some(pairing) {
-    shown = subject.genome.shown(signal)
-    possible = carried_behind(pairing, signal, shown)
-
-    // Only a save that's edited by hand has a seedling that its parents can't give. It has no chip.
-    if possible.min() is some(shortest) and possible.max() is some(longest) {
-      return (shortest, longest)
-    }
-
-    return (shown, shown)
-  }
-
-  (subject.genome.carried(signal), subject.genome.carried(signal))
+  possible = possible_copies(subject, signal, this_year)
+  shown = subject.genome.shown(signal)
+  (possible.min() else shown, possible.max() else shown)
 }
 
 // A seedling never promises more than it has, and a figure that's given as certain is the truth.
 pub proof fn promises_never_mislead(pairing: Cross, seedling: Plant) {
   require is_child(seedling.genome, pairing.mother, pairing.father)
   claim if promise_of(seedling, pairing) is some(it) {
-    it.least <= seedling.genome.promise().petals() <= it.most
+    it.least <= seedling.genome.carried_flower().petals() <= it.most
   }
 
   // Each copy that it carries is between the extremes, and a bolder copy never costs a petal.
@@ -219,8 +216,8 @@ pub proof fn promises_never_mislead(pairing: Cross, seedling: Plant) {
   the_truth_is_in_range(pairing, seedling, :b)
   the_truth_is_in_range(pairing, seedling, :c)
   spec extremes = extremes_of(seedling, pairing)
-  bolder_is_no_plainer(extremes.flower(), seedling.genome.promise())
-  bolder_is_no_plainer(seedling.genome.promise(), extremes.promise())
+  bolder_is_no_plainer(extremes.poorest, seedling.genome.carried_flower())
+  bolder_is_no_plainer(seedling.genome.carried_flower(), extremes.fullest)
 }
 
 proof fn the_truth_is_in_range(pairing: Cross, seedling: Plant, signal: Signal) {

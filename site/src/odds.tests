@@ -89,7 +89,7 @@ test "a hunch is the share of look-alike siblings that hide that copy" (pairing:
     }
 
     expect is_in_doubt(seed, pairing)
-      == alike.any(it => it.genome.promise() != seed.genome.promise())
+      == alike.any(it => it.genome.carried_flower() != seed.genome.carried_flower())
   }
 }
 
@@ -110,13 +110,20 @@ test "a seedling that's sure to hide one of two copies promises at least the pla
     == Promise { least: 49, most: 49 }
 }
 
+test "an edited save's seedling that its parents can't give has no chips, and promises what it shows" {
+  stray = Plant { id: 3, genome: Genome { a: (6, 7), b: (6, 7), c: (3, 0) }, is_known: false }
+  expect Signal.all.all(signal => hunches(stray, signal, first_cross()).is_empty())
+  expect promise_of(stray, first_cross()) == Promise { least: 31, most: 31 }
+}
+
 test "a seedling's promise runs from the least to the most of its look-alike siblings'" (
   pairing: Cross,
 ) {
   seeds = List.filled_by(64, tosses => dealt(pairing.mother, pairing.father, tosses))
   for seed in seeds.filter(it => not it.flower().is_sterile()) {
-    truths =
-      seeds.filter(it => it.flower() == seed.flower()).map(it => it.genome.promise().petals())
+    truths = seeds
+      .filter(it => it.flower() == seed.flower())
+      .map(it => it.genome.carried_flower().petals())
     found = promise_of(seed, pairing) else panic("it isn't sterile")
     expect truths.min() == found.least and truths.max() == found.most
   }

@@ -45,7 +45,8 @@ test "each order deals out known plants by their figures, from 100 down" (
     expected += tray.filter(it => match order {
       :as_sown => figure == 0
       :most_petals => it.petals() == figure
-      :best_carriers => not it.flower().is_sterile() and it.genome.promise().petals() == figure
+      :best_carriers =>
+        not it.flower().is_sterile() and it.genome.carried_flower().petals() == figure
     })
   }
 

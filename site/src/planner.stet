@@ -111,7 +111,7 @@ fn best_couple(plants: [Plant], year: Year, fixed: Stock, targets: [Target]) -> 
 // Guesses a couple's worth in petals, from what they carry, and from whether they or the coming
 // gifts have the genes for the two wishes after this year's.
 fn outlook_of(mother: Genome, father: Genome, year: Year, fixed: Stock, targets: [Target]) -> Int {
-  var outlook = mother.promise().petals() + father.promise().petals()
+  var outlook = mother.carried_flower().petals() + father.carried_flower().petals()
   for ahead in 1..=2 {
     target = targets.get(year - 1 + ahead) else break
     var chance = target.chance(mother, father)

@@ -6,7 +6,9 @@ import ./plant { Plant }
 import ./plot { Plot }
 import ./shows { last_year }
 
-fn promise(plant: Plant) -> Int { plant.genome.promise().petals() + plant.petals() / 2 }
+fn breeding_worth(plant: Plant) -> Int {
+  plant.genome.carried_flower().petals() + plant.petals() / 2
+}
 
 fn appeal(garden: Garden, mother: Plant, father: Plant) -> Int {
   pairing = Cross.between(mother.genome, father.genome) else return -1
@@ -14,7 +16,7 @@ fn appeal(garden: Garden, mother: Plant, father: Plant) -> Int {
   seeds = List.filled_by(24, _ => Plant { id: 0, genome: pairing.seed(edit rng) })
   wish = garden.wish()
   winners = seeds.count(seed => wish.is_met_by(seed))
-  seeds.sum(seed => promise(seed)) + 100 * min(winners, 4)
+  seeds.sum(seed => breeding_worth(seed)) + 100 * min(winners, 4)
 }
 
 fn sow_best(edit garden: Garden, luck: Int) {
@@ -27,7 +29,8 @@ fn sow_best(edit garden: Garden, luck: Int) {
 fn fill_bench(edit garden: Garden, keeps_carriers: Bool) {
   for id in garden.bench.map(plant => plant.id) { garden.set_aside(id) }
   showiest = garden.tray.sorted_by(plant => -plant.petals())
-  carriers = showiest.filter(plant => plant.shows_left > 1).sorted_by(plant => -promise(plant))
+  carriers =
+    showiest.filter(plant => plant.shows_left > 1).sorted_by(plant => -breeding_worth(plant))
   wish = garden.wish()
   var wanted: List<Plant?> = [showiest.first_where(plant => wish.is_met_by(plant))]
   if keeps_carriers and garden.year() < last_year {
