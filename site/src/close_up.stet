@@ -1,10 +1,11 @@
 // One plant at full size, with its diagram and what's known of its genes.
 import icons { Icon }
 import ./bloom { Portrait }
+import ./chips { Hunch }
 import ./diagram { Diagram }
 import ./fertility { Fertility }
 import ./game
-import ./odds { Hunch }
+import ./marks { marked_copies }
 import ./plant { Origin, Plant }
 import ./plant_card { badge_meaning }
 import ./signals { Reach, Signal, ring_count }
@@ -32,7 +33,7 @@ pub view CloseUp(plant: Plant, open_rings: Reach = ring_count) {
       flower={plant.flower()}
       hue={plant.genome.hue()}
       edge={plant.genome.edge()}
-      carried={if @is_open { odds.marked_copies(plant, game.garden.cross) } else { none }}
+      carried={if @is_open { marked_copies(plant, game.garden.cross) } else { none }}
       open_rings={open_rings}
     />
     if @is_open { <Genes plant={plant}/> }
@@ -47,7 +48,7 @@ view Genes(plant: Plant) {
       <li class="signal-{signal.name}">
         <b class="letter">{signal.letter}</b>
         " reaches {plant.genome.shown(signal).with_noun("ring", "rings")}"
-        <em>{hidden_copies(odds.hunches(plant, signal, game.garden.cross))}</em>
+        <em>{hidden_copies(chips.hunches(plant, signal, game.garden.cross))}</em>
       </li>
     }
     <li class="blends">

@@ -1,8 +1,8 @@
 // The orders that the tray can be shown in. The garden's own tray always stays as it was sown.
 import json { Json }
 import ./cross { Cross }
-import ./odds { promise_of }
 import ./plant { Plant }
+import ./promises { promise_of }
 
 pub table Order | label: Str {
   as_sown       | "As sown"

@@ -2,10 +2,10 @@
 import icons { Icon }
 import ./bloom { Portrait }
 import ./buds
+import ./chips { Hunch }
 import ./fertility { Fertility }
 import ./focus
 import ./game
-import ./odds { Hunch }
 import ./plant { Plant }
 import ./selection
 import ./signals { Reach, Signal, ring_count }
@@ -30,7 +30,7 @@ pub view Head(plant: Plant, open_rings: Reach = ring_count) {
 }
 
 pub view Label(plant: Plant, open_rings: Reach = ring_count) {
-  live secrets = Signal.all.map(signal => odds.hunches(plant, signal, game.garden.cross))
+  live secrets = Signal.all.map(signal => chips.hunches(plant, signal, game.garden.cross))
 
   <h3>{plant.name()}</h3>
   <p class="facts">
@@ -71,7 +71,7 @@ pub view LensButton(plant: Plant) {
   is_offered = if buds.are_opening {
     not plant.is_known
   } else {
-    odds.is_in_doubt(plant, game.garden.cross)
+    chips.is_in_doubt(plant, game.garden.cross)
   }
 
   if is_offered {

@@ -3,10 +3,10 @@ import icons { Icon }
 import ./buds
 import ./focus
 import ./game
-import ./odds
 import ./orders { Order }
 import ./plant { Plant }
 import ./plant_card { Head, Label, LensButton }
+import ./promises { promise_of }
 import ./save
 import ./shows { last_year }
 import ./signals { ring_count }
@@ -122,7 +122,7 @@ view Seedling(plant: Plant) {
 }
 
 view PromiseLine(plant: Plant) {
-  promise = odds.promise_of(plant, game.garden.cross) else return
+  promise = promise_of(plant, game.garden.cross) else return
 
   <p class="promise">
     "promises {promise.least}"
