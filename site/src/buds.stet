@@ -1,5 +1,9 @@
 // The opening of the buds after a sowing, and all that's held back until the last ring has opened.
+//
+// A view of a plant that could be in the tray draws its `open_rings_of`, and tells no more of it
+// unless it `is_open`. Nothing can be moved while the buds `are_opening`.
 import widgets/toasts
+import ./chips { is_in_doubt }
 import ./forms { Form }
 import ./orders { Order }
 import ./plant { Plant }
@@ -24,7 +28,14 @@ pub live album = if @are_opening { @earlier_album } else { save.current.album }
 pub live order = if @are_opening { Order.as_sown } else { save.chosen_order }
 
 pub fn open_rings_of(plant: Plant) -> Reach {
-  if save.current.garden.on_bench(plant.id) is none { @open_rings } else { ring_count }
+  if @are_opening and not save.current.garden.bench.has(plant) { @open_rings } else { ring_count }
+}
+
+pub fn is_open(plant: Plant) -> Bool { open_rings_of(plant) == ring_count }
+
+// Whether a seedling is in doubt depends on its flower, so every bud is offered the lens.
+pub fn is_lens_offered(plant: Plant) -> Bool {
+  if @are_opening { not plant.is_known } else { is_in_doubt(plant, save.current.garden.cross) }
 }
 
 pub action open(album_before: Map<Form, Plant>, new_forms: List<Form>) {

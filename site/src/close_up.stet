@@ -1,6 +1,7 @@
 // One plant at full size, with its diagram and what's known of its genes.
 import icons { Icon }
 import ./bloom { Portrait }
+import ./buds
 import ./chips { Hunch }
 import ./diagram { Diagram }
 import ./fertility { Fertility }
@@ -8,13 +9,14 @@ import ./game
 import ./marks { marked_copies }
 import ./plant { Origin, Plant }
 import ./plant_card { badge_meaning }
-import ./signals { Reach, Signal, ring_count }
+import ./signals { Signal }
 
-pub view CloseUp(plant: Plant, open_rings: Reach = ring_count) {
-  live is_open = open_rings == ring_count
+pub view CloseUp(plant: Plant) {
+  live open_rings = buds.open_rings_of(plant)
+  live is_open = buds.is_open(plant)
 
   <div class="close-up">
-    <div class="portrait"><Portrait key={plant.id} plant={plant} open_rings={open_rings}/></div>
+    <div class="portrait"><Portrait key={plant.id} plant={plant} open_rings={@open_rings}/></div>
     <header>
       <h2>"‘{plant.name()}’"</h2>
       <p class="variety">
@@ -34,7 +36,7 @@ pub view CloseUp(plant: Plant, open_rings: Reach = ring_count) {
       hue={plant.genome.hue()}
       edge={plant.genome.edge()}
       carried={if @is_open { marked_copies(plant, game.garden.cross) } else { none }}
-      open_rings={open_rings}
+      open_rings={@open_rings}
     />
     if @is_open { <Genes plant={plant}/> }
   </div>

@@ -2,7 +2,6 @@
 import icons { Icon }
 import widgets/dialog
 import ./bench { Bench }
-import ./buds
 import ./close_up { CloseUp }
 import ./crossing { Crossing }
 import ./game
@@ -19,7 +18,7 @@ pub view Glasshouse() {
     </div>
     <aside class="panel" aria-label="Close-up">
       if selection.plant is some(plant) {
-        <CloseUp plant={plant} open_rings={buds.open_rings_of(plant)}/>
+        <CloseUp plant={plant}/>
       }
     </aside>
     if selection.is_sheet_open and selection.plant is some(plant) {
@@ -28,7 +27,7 @@ pub view Glasshouse() {
         <button class="done icon" aria-label="Close" on.click={selection.close_sheet()}>
           <Icon name={icons.x}/>
         </button>
-        <CloseUp plant={plant} open_rings={buds.open_rings_of(plant)}/>
+        <CloseUp plant={plant}/>
       </dialog.Sheet>
     }
   </div>

@@ -8,20 +8,20 @@ import ./focus
 import ./game
 import ./plant { Plant }
 import ./selection
-import ./signals { Reach, Signal, ring_count }
+import ./signals { Signal }
 
 pub const badge_meaning = "Can win this year's rosette if it's on the bench"
 
 // Pressing a plant's flower puts it in the close-up.
-pub view Head(plant: Plant, open_rings: Reach = ring_count) {
+pub view Head(plant: Plant) {
   <button
     class="plain head"
     class.selected={selection.plant?.id == plant.id}
     aria-label="Look at {plant.name()}"
     on.click={selection.look_at(plant.id)}
   >
-    <Portrait plant={plant} open_rings={open_rings}/>
-    if open_rings == ring_count and game.wish.is_met_by(plant) {
+    <Portrait plant={plant} open_rings={buds.open_rings_of(plant)}/>
+    if buds.is_open(plant) and game.wish.is_met_by(plant) {
       <span class="contender" data-tip={badge_meaning}>
         <Icon name={icons.award}/>
       </span>
@@ -29,16 +29,16 @@ pub view Head(plant: Plant, open_rings: Reach = ring_count) {
   </button>
 }
 
-pub view Label(plant: Plant, open_rings: Reach = ring_count) {
+pub view Label(plant: Plant) {
   live secrets = Signal.all.map(signal => chips.hunches(plant, signal, game.garden.cross))
 
   <h3>{plant.name()}</h3>
   <p class="facts">
-    "{plant.flower().petals(open_rings: open_rings)} petals"
-    if open_rings == ring_count { " · " <Fertility flower={plant.flower()}/> }
+    "{plant.flower().petals(open_rings: buds.open_rings_of(plant))} petals"
+    if buds.is_open(plant) { " · " <Fertility flower={plant.flower()}/> }
   </p>
   <p class="secrets">
-    if open_rings == ring_count {
+    if buds.is_open(plant) {
       if @secrets.all(hunches => hunches.is_empty()) {
         "hides nothing"
       } else {
@@ -67,14 +67,7 @@ view Chip(hunches: [Hunch]) {
 }
 
 pub view LensButton(plant: Plant) {
-  // Whether a seedling is in doubt depends on its looks, so every bud has the button.
-  is_offered = if buds.are_opening {
-    not plant.is_known
-  } else {
-    chips.is_in_doubt(plant, game.garden.cross)
-  }
-
-  if is_offered {
+  if buds.is_lens_offered(plant) {
     <button
       class="small icon"
       aria-label="Use the lens on {plant.name()}"

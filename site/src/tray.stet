@@ -101,8 +101,8 @@ view Seedling(plant: Plant) {
     if plant.origin is :gift(giver) {
       <span class="tag" data-tip="From {giver}"><span>"gift"</span></span>
     }
-    <Head plant={plant} open_rings={buds.open_rings}/>
-    <Label plant={plant} open_rings={buds.open_rings}/>
+    <Head plant={plant}/>
+    <Label plant={plant}/>
     if buds.order == :best_carriers { <PromiseLine plant={plant}/> }
     <div class="actions">
       <button
