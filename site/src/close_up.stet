@@ -4,10 +4,10 @@ import ./bloom { Portrait }
 import ./buds
 import ./chips { Hunch }
 import ./diagram { Diagram }
-import ./fertility { Fertility }
+import ./facts { Facts }
 import ./game
 import ./marks { marked_copies }
-import ./plant { Origin, Plant }
+import ./plant { Plant }
 import ./plant_card { badge_meaning }
 import ./signals { Signal }
 
@@ -21,12 +21,12 @@ pub view CloseUp(plant: Plant) {
       <h2>"‘{plant.name()}’"</h2>
       <p class="variety">
         if @is_open {
-          "{plant.variety()} · {plant.petals()} petals · " <Fertility flower={plant.flower()}/>
+          "{plant.variety()} · " <Facts flower={plant.flower()}/>
         } else {
           "Still opening"
         }
       </p>
-      <p class="hint">{describe(plant.origin)}</p>
+      <p class="hint">{plant.origin.label()}</p>
       if @is_open and game.wish.is_met_by(plant) {
         <p class="prize"><Icon name={icons.award}/>{badge_meaning}</p>
       }
@@ -64,13 +64,5 @@ fn hidden_copies(hunches: [Hunch]) -> Text {
     [] => ""
     [only] if only.percent == 100 => ", and hides a reach of {only.reach}"
     else => ", may hide " + hunches.map(hunch => "{hunch.reach} ({hunch.percent}%)").join(" or ")
-  }
-}
-
-pub fn describe(origin: Origin) -> Text {
-  match origin {
-    :heirloom => "Came with the glasshouse"
-    :gift(giver) => "A gift from {giver}"
-    :seed(mother, father) => "Raised from {mother} × {father}"
   }
 }

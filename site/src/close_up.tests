@@ -8,6 +8,7 @@ import ./helpers {
   go_to_show, names_in, raise_seedlings, start_cross, time_for_a_ring, time_to_open,
 }
 import ./save_helpers { load_game }
+import ./signals { Reach }
 import ./stock { heirlooms }
 
 with test_tabs
@@ -130,7 +131,7 @@ fn expect_marks_to_follow_the_chips(tab: BrowserTab, card: Str) {
   for at, signal in Signal.all {
     sure = tab.texts(css("{card} .secret.signal-{signal.name}"))
       .filter(chip => not chip.ends_with("?"))
-      .map(chip => signals.Reach(chip[1..].to_int() else panic("a sure chip has one reach")))
+      .map(chip => Reach(chip[1..].to_int() else panic("a sure chip has one reach")))
     expect dots[at]
       == rings.filter(ring => sure.any(reach => signal.covers(reach, ring))).map(ring => Int(ring))
     expect no_ring.has(signal) == sure.has(0)
@@ -139,9 +140,9 @@ fn expect_marks_to_follow_the_chips(tab: BrowserTab, card: Str) {
 
 fn draw_genome(edit rng: random.Rng) -> Genome {
   Genome {
-    a: (signals.Reach(rng.below(8)), signals.Reach(rng.below(8))),
-    b: (signals.Reach(rng.below(8)), signals.Reach(rng.below(8))),
-    c: (signals.Reach(rng.below(8)), signals.Reach(rng.below(8))),
+    a: (Reach(rng.below(8)), Reach(rng.below(8))),
+    b: (Reach(rng.below(8)), Reach(rng.below(8))),
+    c: (Reach(rng.below(8)), Reach(rng.below(8))),
   }
 }
 

@@ -2,7 +2,7 @@
 import icons { Icon }
 import ./bloom { Bloom }
 import ./cross { Cross }
-import ./fertility { Fertility }
+import ./facts { Facts }
 import ./game
 import ./garden { bench_size, seeds_in_a_pod }
 import ./looks { Hue }
@@ -77,7 +77,7 @@ view Forecast(pairing: Cross) {
       if @forecast.rosette_percent == 0.0 {
         "No seed of this cross can win this year's rosette."
       } else {
-        "Chance that a seed suits the judges: {@forecast.rosette_percent.round_to(1)}%"
+        {odds.chance_in_words(@forecast.rosette_percent)}
       }
     </p>
   </footer>
@@ -85,16 +85,14 @@ view Forecast(pairing: Cross) {
 
 // Color is inherited apart from form, so any of the cross's hues makes a fair sample.
 view Outcome(prospect: Prospect, hue: Hue) {
-  most = prospect.fullest.petals()
-
   <li>
     <div class="sample">
       <Bloom flower={prospect.fullest.flower()} hue={hue} edge={prospect.fullest.genome.edge()}/>
     </div>
     <h3>"{prospect.percent}% {prospect.form.label}"</h3>
     <p>
-      if prospect.fewest_petals < most { "{prospect.fewest_petals}–" }
-      "{most} petals · " <Fertility flower={prospect.fullest.flower()}/>
+      if prospect.fewest_petals < prospect.fullest.petals() { "{prospect.fewest_petals}–" }
+      <Facts flower={prospect.fullest.flower()}/>
     </p>
   </li>
 }

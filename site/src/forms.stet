@@ -1,5 +1,6 @@
 // The names that gardeners give to flowers, going by their diagrams.
 import ./flower { Flower, rings }
+import ./looks { Hue }
 
 // A description is all that the judges say of a form, so it has to fit that form and no other.
 pub table Form | label: Str     | description: Str | example: Flower {
@@ -30,6 +31,11 @@ pub fn form_of(flower: Flower) -> Form? {
   }
 
   spent_form(flower.can_bear(), flower.can_father(), petal_rings)
+}
+
+// Gives a name such as "Coral semi-double".
+pub fn variety_of(flower: Flower, hue: Hue) -> Text {
+  "{hue.label} {form_of(flower)?.label else "oddity"}"
 }
 
 table fertile_form(has_gap: Bool, has_petal_rim: Bool, petal_rings: Int) -> Form {

@@ -28,6 +28,10 @@ pub fn rosette_percent(pairing: Cross, wish: Wish) -> F64 {
   percent_meeting(wish, possible_seeds(pairing))
 }
 
+pub fn chance_in_words(in_percent: F64) -> Text {
+  "Chance that a seed suits the judges: {in_percent.round_to(1)}%"
+}
+
 fn percent_meeting(wish: Wish, seeds: [Plant]) -> F64 {
   100.0 * F64(seeds.count(seed => wish.is_met_by(seed))) / F64(seeds.size)
 }

@@ -1,9 +1,9 @@
 // The head gardener's plan, year by year, beside how the gardener did.
 import icons { Icon }
 import ./bloom { Portrait }
-import ./close_up { describe }
-import ./fertility { Fertility }
+import ./facts { Facts }
 import ./game
+import ./odds
 import ./plan { Step }
 import ./planner { plan_for }
 import ./plant { Plant, lifespan }
@@ -50,7 +50,7 @@ view PlanYear(step: Step) {
         <Card plant={step.mother} year={@year}><span class="role">"Mother"</span></Card>
         <Card plant={step.father} year={@year}><span class="role">"Father"</span></Card>
       </ul>
-      <p class="chance">"Chance that a seed suits the judges: {step.percent.round_to(1)}%"</p>
+      <p class="chance">{odds.chance_in_words(step.percent)}</p>
     </div>
     <div class="shown">
       <h4>"The bench at the show"</h4>
@@ -80,7 +80,7 @@ view Card(plant: Plant, year: Year, children: view()) {
     <div class="picture"><Portrait plant={plant}/></div>
     <h5>{plant.name()}</h5>
     <p>{plant.variety()}</p>
-    <p class="facts">"{plant.petals()} petals · " <Fertility flower={plant.flower()}/></p>
+    <p class="facts"><Facts flower={plant.flower()}/></p>
     <p class="copies">
       for signal in Signal.all {
         copies = plant.genome.copies(signal)
@@ -90,7 +90,7 @@ view Card(plant: Plant, year: Year, children: view()) {
     <p class="blend">"{pigment.0.name} + {pigment.1.name}"</p>
     <p class="blend">"{cut.0.name} + {cut.1.name}"</p>
     <p class="origin">
-      {describe(plant.origin)}
+      {plant.origin.label()}
       if plant.origin is not :heirloom { " in year {first_year}" }
     </p>
   </li>

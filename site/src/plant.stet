@@ -1,5 +1,5 @@
 import ./flower { Flower }
-import ./forms { Form, form_of }
+import ./forms { Form, form_of, variety_of }
 import ./genome { Genome }
 
 // A plant flowers at this many shows, and then dies.
@@ -7,6 +7,14 @@ pub const lifespan = 3
 
 pub type ShowsLeft = Int where 1 <= it <= lifespan
 pub type Origin = heirloom | gift(giver: Text) | seed(mother: Text, father: Text)
+
+pub fn Origin.label(self) -> Text {
+  match self {
+    :heirloom => "Came with the glasshouse"
+    :gift(giver) => "A gift from {giver}"
+    :seed(mother, father) => "Raised from {mother} × {father}"
+  }
+}
 
 pub data Plant {
   key id: Int,
@@ -25,8 +33,7 @@ pub fn Plant.petals(self) -> Int { @flower().petals() }
 
 pub fn Plant.form(self) -> Form? { form_of(@flower()) }
 
-// Gives a name such as "Coral semi-double".
-pub fn Plant.variety(self) -> Text { "{@genome.hue().label} {@form()?.label else "oddity"}" }
+pub fn Plant.variety(self) -> Text { variety_of(@flower(), @genome.hue()) }
 
 const names: List<Text> = """
   Mabel Albert Ivy Alder Basil Cora Dot Edie Finch Gus

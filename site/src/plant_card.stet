@@ -3,7 +3,7 @@ import icons { Icon }
 import ./bloom { Portrait }
 import ./buds
 import ./chips { Hunch }
-import ./fertility { Fertility }
+import ./facts { Facts }
 import ./focus
 import ./game
 import ./plant { Plant }
@@ -34,8 +34,11 @@ pub view Label(plant: Plant) {
 
   <h3>{plant.name()}</h3>
   <p class="facts">
-    "{plant.flower().petals(open_rings: buds.open_rings_of(plant))} petals"
-    if buds.is_open(plant) { " · " <Fertility flower={plant.flower()}/> }
+    if buds.is_open(plant) {
+      <Facts flower={plant.flower()}/>
+    } else {
+      "{plant.flower().petals(open_rings: buds.open_rings_of(plant))} petals"
+    }
   </p>
   <p class="secrets">
     if buds.is_open(plant) {

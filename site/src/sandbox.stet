@@ -1,9 +1,9 @@
 // A flower whose signals can be moved by hand, to learn how they work.
 import ./bloom { Bloom, Specimen }
 import ./diagram { Diagram }
-import ./fertility { Fertility }
+import ./facts { Facts }
 import ./flower { Flower }
-import ./forms { form_of }
+import ./forms { variety_of }
 import ./looks { Edge, Hue }
 import ./signals { Organ, Reach, Signal }
 
@@ -16,8 +16,8 @@ pub view Sandbox() {
     <figure>
       <Bloom flower={@trial} hue={@hue} edge={@edge}/>
       <figcaption>
-        <h2>"{@hue.label} {form_of(@trial)?.label else "oddity"}"</h2>
-        <p>"{@trial.petals()} petals · "<Fertility flower={@trial}/></p>
+        <h2>{variety_of(@trial, @hue)}</h2>
+        <p><Facts flower={@trial}/></p>
       </figcaption>
     </figure>
     <section class="panel stack">

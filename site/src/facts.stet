@@ -1,4 +1,9 @@
+// The line that goes with a flower, such as "13 petals · fertile".
 import ./flower { Flower }
+
+pub view Facts(flower: Flower) {
+  "{flower.petals()} petals · " <Fertility flower={flower}/>
+}
 
 table words(can_bear: Bool, can_father: Bool) -> Str {
   true  | true  => "fertile"
@@ -8,7 +13,7 @@ table words(can_bear: Bool, can_father: Bool) -> Str {
 }
 
 // Says which parts a flower can play in a cross.
-pub view Fertility(flower: Flower) {
+view Fertility(flower: Flower) {
   <span
     class="fertility"
     class.sterile={flower.is_sterile()}
