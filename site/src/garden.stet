@@ -245,7 +245,7 @@ pub fn Garden.entry(self) -> Show {
   Show { year: @year(), plants: @bench }
 }
 
-// The bench as it would be next spring. A winter is long enough to learn what each plant carries.
+// The bench as it would be next spring.
 pub fn Garden.survivors(self) -> List<Plant> {
   // Just the plants with a show left come through, a year older and known, and otherwise the same.
   spec lasting = @bench.filter(plant => plant.shows_left > 1)
@@ -257,7 +257,12 @@ pub fn Garden.survivors(self) -> List<Plant> {
         == (lasting[at].id, lasting[at].genome, lasting[at].origin)
   }
 
-  @bench
+  overwinter(@bench)
+}
+
+// Ages the plants of a show. A winter is long enough to learn what each one carries.
+pub fn overwinter(shown: [Plant]) -> List<Plant> {
+  shown
     .filter(plant => plant.shows_left > 1)
     .map(plant => Plant { ..plant, shows_left: plant.shows_left - 1, is_known: true })
 }

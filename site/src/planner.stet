@@ -4,21 +4,34 @@
 // promising parents that could win next year, and the fullest of the rest.
 import random
 import ./cross { Cross }
-import ./garden { Garden, arrivals, bench_size }
-import ./genome { Genome }
+import ./garden { Garden, arrivals, bench_size, overwinter }
+import ./genome { Genome, plainer }
 import ./looks { blend, edge_of }
 import ./odds { pairs }
-import ./plan { Move, Plan, rehearse }
+import ./plan { Move, Plan, least_percent, rehearse }
 import ./plant { Plant }
 import ./plot { Plot }
 import ./shows { Wish, Year, last_year }
+import ./signals { Reach, Signal, ring_count }
 import ./stock { Stock }
 
 const line_count = 4
 const pods_a_year = 40
 
-// Chances here are in 256ths, so this is 1 in 8.
-const least_chance = 32
+// A chance here is a count of the ways to deal A, B, C and the one other gene that a wish can ask
+// about, each of which can be dealt in four.
+const deal_count = 4 * 4 * 4 * 4
+
+const least_chance =
+  (least_percent / 100.0 * F64(deal_count)).ceil().to_int() else panic("it's small")
+
+// What a coming wish adds to a couple's outlook, in petals. These are rules of thumb, and any
+// change to them changes the plans. Having the genes at all outweighs almost any gain in carried
+// petals, since a line that loses them can miss a rosette. A better chance adds more, up to an
+// ample one.
+const worth_of_any_chance = 200
+const worth_of_each_deal = 3
+const ample_chance = 2 * least_chance
 
 // Gives the same plan each time. The tests find one for every garden.
 pub fn plan_for(plot: Plot) -> Plan? {
@@ -63,33 +76,52 @@ fn grow(line: Line, year: Year, luck: Int, fixed: Stock, targets: [Target]) -> L
   (mother, father, wish) = (line.next.mother, line.next.father, fixed.wish_of(year))
   pairing = try Cross.between(mother.genome, father.genome)
   tray = arrivals(fixed, year, pairing, :seed(mother.name(), father.name()), luck)
-  fullest = (tray + line.bench).sorted_by(plant => -plant.petals())
+  (winner, allowed) = try pick_winner(tray + line.bench, wish)
+  next = try pick_parents(winner, allowed, year, fixed, targets)
+  kept = pick_bench([winner, next.mother, next.father].list() + allowed)
+
+  move = Move { mother_id: mother.id, father_id: father.id, luck, kept: kept.map(it => it.id) }
+  Line {
+    moves: line.moves + [move],
+    petals: line.petals + kept.sum(it => it.petals()),
+    bench: overwinter(kept),
+    next,
+  }
+}
+
+// Gives the fullest seedling that meets the wish, and the plants that may be shown with it, fullest
+// first. This year's seedlings are the plants that aren't known yet.
+fn pick_winner(at_hand: [Plant], wish: Wish) -> (Plant, List<Plant>)? {
+  fullest = at_hand.sorted_by(plant => -plant.petals())
   winner = try fullest.first_where(plant => not plant.is_known and wish.is_met_by(plant))
 
   // An older plant mustn't take the rosette from this year's seedling.
   allowed = fullest.filter(
     plant => not plant.is_known or not wish.is_met_by(plant) or plant.petals() < winner.petals()
   )
-  next = if year == last_year {
-    Couple { mother: winner, father: winner }
-  } else {
-    try best_couple(allowed.filter(plant => plant.shows_left > 1), year + 1, fixed, targets)
-  }
+  (winner, allowed)
+}
 
+// No cross follows the last show, so there the winner stands in for both parents, and saves a pot.
+fn pick_parents(
+  winner: Plant,
+  allowed: [Plant],
+  year: Year,
+  fixed: Stock,
+  targets: [Target],
+) -> Couple? {
+  if year == last_year { return Couple { mother: winner, father: winner } }
+  best_couple(allowed.filter(plant => plant.shows_left > 1), year + 1, fixed, targets)
+}
+
+// Fills the pots with the first plants that are wanted, each once.
+fn pick_bench(wanted: [Plant]) -> List<Plant> {
   var kept = List<Plant>()
-  for plant in [winner, next.mother, next.father].list() + allowed {
+  for plant in wanted {
     if kept.size < bench_size and not kept.any(it => it.id == plant.id) { kept.push(plant) }
   }
 
-  move = Move { mother_id: mother.id, father_id: father.id, luck, kept: kept.map(it => it.id) }
-  Line {
-    moves: line.moves + [move],
-    petals: line.petals + kept.sum(it => it.petals()),
-    bench: kept
-      .filter(it => it.shows_left > 1)
-      .map(it => Plant { ..it, shows_left: it.shows_left - 1, is_known: true }),
-    next,
-  }
+  kept
 }
 
 // The best of the couples that can win this year without a fluke.
@@ -120,15 +152,20 @@ fn outlook_of(mother: Genome, father: Genome, year: Year, fixed: Stock, targets:
       chance = max(chance, target.chance(gift.genome, father))
     }
 
-    if chance > 0 { outlook += (200 + 3 * min(chance, 2 * least_chance)) / ahead }
+    if chance == 0 { continue }
+
+    // The further wish counts for half, since there's another year to prepare for it.
+    outlook += (worth_of_any_chance + worth_of_each_deal * min(chance, ample_chance)) / ahead
   }
 
   outlook
 }
 
-// A wish, and whether each of the 512 flowers has the shape for it. This is far quicker to ask than
-// the forecast.
-data Target { wish: Wish, shapes: List<Bool> }
+// A wish, and whether each flower has the shape for it, as `has_shape[a][b][c]`. This is far
+// quicker to ask than the forecast.
+data Target { wish: Wish, has_shape: List<List<List<Bool>>> }
+
+const reaches = List.filled_by(ring_count + 1, reach => Reach(reach))
 
 fn target_of(wish: Wish) -> Target {
   shape: Wish = match wish {
@@ -136,31 +173,32 @@ fn target_of(wish: Wish) -> Target {
     else => wish
   }
 
-  shapes = List.filled_by(512, at => {
-    (a, b, c) = (at / 64, at / 8 % 8, at % 8)
+  has_shape = reaches.map(a => reaches.map(b => reaches.map(c => {
     shape.is_met_by(Plant { id: 0, genome: Genome { a: (a, a), b: (b, b), c: (c, c) } })
-  })
+  })))
 
-  Target { wish, shapes }
+  Target { wish, has_shape }
 }
 
+// Each gene is dealt by itself, so the deals with the right blend and the right shape multiply.
 fn Target.chance(self, mother: Genome, father: Genome) -> Int {
-  looks = match @wish {
+  blends = match @wish {
     :hue(hue, _) => pairs(mother.pigment, father.pigment).count(it => blend(it.0, it.1) == hue)
     :edge(edge, _) => pairs(mother.cut, father.cut).count(it => edge_of(it.0, it.1) == edge)
     else => 4
   }
 
-  if looks == 0 { return 0 }
+  if blends == 0 { return 0 }
   var shapes = 0
-  (b_pairs, c_pairs) = (pairs(mother.b, father.b), pairs(mother.c, father.c))
-  for a in pairs(mother.a, father.a) {
-    for b in b_pairs {
-      for c in c_pairs {
-        if @shapes[64 * min(a.0, a.1) + 8 * min(b.0, b.1) + max(c.0, c.1)] { shapes += 1 }
-      }
-    }
+  (shown_b, shown_c) = (shown_reaches(:b, mother, father), shown_reaches(:c, mother, father))
+  for a in shown_reaches(:a, mother, father) {
+    for b in shown_b { shapes += shown_c.count(c => @has_shape[a][b][c]) }
   }
 
-  looks * shapes
+  blends * shapes
+}
+
+// The reach that shows in each of the four deals of a signal.
+fn shown_reaches(signal: Signal, mother: Genome, father: Genome) -> List<Reach> {
+  pairs(mother.copies(signal), father.copies(signal)).map(copies => plainer(signal, copies))
 }
