@@ -1,7 +1,7 @@
 // Pictures of flowers.
+import ./blends { Edge, Hue }
 import ./drawing { Part }
 import ./flower { Flower }
-import ./looks { Edge, Hue }
 import ./plant { Plant }
 import ./signals { Organ, Reach, ring_count }
 

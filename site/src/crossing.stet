@@ -1,11 +1,11 @@
 // The first half of a year: choosing two parents, and seeing what they might give.
 import icons { Icon }
+import ./blends { Hue }
 import ./bloom { Bloom }
 import ./cross { Cross }
 import ./facts { Facts }
 import ./game
 import ./garden { bench_size, seeds_in_a_pod }
-import ./looks { Hue }
 import ./odds { Prospect }
 import ./plant { lifespan }
 import ./shows { last_year }

@@ -1,7 +1,7 @@
 // A flower's diagram: a column for each ring, with the signals that reach it and what they make.
+import ./blends { Edge, Hue }
 import ./bloom { Specimen }
 import ./flower { Flower }
-import ./looks { Edge, Hue }
 import ./signals { Reach, Ring, Signal, ring_count }
 
 // `carried` has the reach of each hidden copy, which is marked where it differs from the flower's.

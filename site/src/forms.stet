@@ -1,6 +1,6 @@
 // The names that gardeners give to flowers, going by their diagrams.
+import ./blends { Hue }
 import ./flower { Flower, rings }
-import ./looks { Hue }
 
 // A description is all that the judges say of a form, so it has to fit that form and no other.
 pub table Form | label: Str     | description: Str | example: Flower {

@@ -1,7 +1,7 @@
 // A plant has two copies of every gene. Of a signal's two, the plainer one shows, and the bolder
 // one is carried out of sight.
+import ./blends { Cut, Edge, Hue, Pigment }
 import ./flower { Flower }
-import ./looks { Cut, Edge, Hue, Pigment }
 import ./signals { Reach, Signal }
 
 // In each pair, the first copy came from the mother and the second from the father.
@@ -47,9 +47,9 @@ pub fn Genome.carried_flower(self) -> Flower {
   Flower { a: @carried(:a), b: @carried(:b), c: @carried(:c) }
 }
 
-pub fn Genome.hue(self) -> Hue { looks.blend(@pigment.0, @pigment.1) }
+pub fn Genome.hue(self) -> Hue { blends.blend(@pigment.0, @pigment.1) }
 
-pub fn Genome.edge(self) -> Edge { looks.edge_of(@cut.0, @cut.1) }
+pub fn Genome.edge(self) -> Edge { blends.edge_of(@cut.0, @cut.1) }
 
 // What a plant hides is never a loss: those copies would keep every ring of petals that it has.
 pub proof fn carried_copies_are_no_plainer(genome: Genome, ring: signals.Ring) {

@@ -1,9 +1,9 @@
 // Helpers that the page tests share, apart from those for saves. There are no tests here.
 import test_tabs { BoundingBox, BrowserTab, css, open_blank_tab, open_tab }
+import ./blends { Edge, Hue }
 import ./bloom { outline }
 import ./flower { Flower, rings }
 import ./genome { Genome }
-import ./looks { Edge, Hue }
 import ./signals { Organ, Signal }
 
 pub fn all_flowers() -> List<Flower> {

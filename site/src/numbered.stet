@@ -4,9 +4,9 @@
 // what order. numbered.tests has a digest of them all.
 import random { Rng }
 import ./attempts { attempts }
+import ./blends { Cut, Edge, Hue, Pigment }
 import ./forms { Form }
 import ./genome { Genome }
-import ./looks { Cut, Edge, Hue, Pigment }
 import ./plant { Plant, lifespan }
 import ./plot { Number, Plot }
 import ./shows { Wish, Year, last_year }

@@ -1,8 +1,8 @@
 // The forecast: what the seeds of a cross could be, and how likely each is.
+import ./blends { Hue }
 import ./cross { Cross }
 import ./forms { Form }
 import ./genome { Genome }
-import ./looks { Hue }
 import ./plant { Plant }
 import ./shows { Wish }
 

@@ -3,10 +3,10 @@
 // Each year it sows many pods from its few best lines. From a pod it keeps a winner, the most
 // promising parents that could win next year, and the fullest of the rest.
 import random
+import ./blends { blend, edge_of }
 import ./cross { Cross }
 import ./garden { Garden, arrivals, bench_size, overwinter }
 import ./genome { Genome, plainer }
-import ./looks { blend, edge_of }
 import ./odds { pairs }
 import ./plan { Move, Plan, least_percent, rehearse }
 import ./plant { Plant }
@@ -182,20 +182,20 @@ fn target_of(wish: Wish) -> Target {
 
 // Each gene is dealt by itself, so the deals with the right blend and the right shape multiply.
 fn Target.chance(self, mother: Genome, father: Genome) -> Int {
-  blends = match @wish {
+  blend_deals = match @wish {
     :hue(hue, _) => pairs(mother.pigment, father.pigment).count(it => blend(it.0, it.1) == hue)
     :edge(edge, _) => pairs(mother.cut, father.cut).count(it => edge_of(it.0, it.1) == edge)
     else => 4
   }
 
-  if blends == 0 { return 0 }
-  var shapes = 0
+  if blend_deals == 0 { return 0 }
+  var shape_deals = 0
   (shown_b, shown_c) = (shown_reaches(:b, mother, father), shown_reaches(:c, mother, father))
   for a in shown_reaches(:a, mother, father) {
-    for b in shown_b { shapes += shown_c.count(c => @has_shape[a][b][c]) }
+    for b in shown_b { shape_deals += shown_c.count(c => @has_shape[a][b][c]) }
   }
 
-  blends * shapes
+  blend_deals * shape_deals
 }
 
 // The reach that shows in each of the four deals of a signal.

@@ -4,7 +4,7 @@ figcaption { margin-top: 0.75rem; }
 
 .slider { display: grid; grid-template-columns: 17rem 1fr; align-items: center; font-weight: 400; }
 .slider input { width: 100%; }
-.looks { display: grid; grid-template-columns: 1fr 1fr; gap: 1rem; }
+.blends { display: grid; grid-template-columns: 1fr 1fr; gap: 1rem; }
 
 .recipes {
   display: grid;

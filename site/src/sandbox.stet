@@ -1,10 +1,10 @@
 // A flower whose signals can be moved by hand, to learn how they work.
+import ./blends { Edge, Hue }
 import ./bloom { Bloom, Specimen }
 import ./diagram { Diagram }
 import ./facts { Facts }
 import ./flower { Flower }
 import ./forms { variety_of }
-import ./looks { Edge, Hue }
 import ./signals { Organ, Reach, Signal }
 
 var trial = Flower { a: 5, b: 4, c: 5 }
@@ -30,7 +30,7 @@ pub view Sandbox() {
       <Slider signal={:c} reach={edit @trial.c}/>
       <Diagram flower={@trial} hue={@hue} edge={@edge}/>
       <Recipes/>
-      <div class="looks">
+      <div class="blends">
         <label>
           "Color"
           <select value={edit @hue}>

@@ -1,6 +1,6 @@
 // The yearly flower show. Every petal on the bench earns a point, and a rosette earns more.
+import ./blends { Edge, Hue }
 import ./forms { Form }
-import ./looks { Edge, Hue }
 import ./plant { Plant }
 
 pub const last_year = 10

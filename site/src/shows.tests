@@ -1,7 +1,7 @@
+import ./blends { Cut, Pigment }
 import ./flower { Flower }
 import ./genome { Genome }
 import ./helpers { all_flowers, true_breeding }
-import ./looks { Cut, Pigment }
 import ./numbered { stock_of }
 import ./reading_helpers { fits }
 import ./stock { classic }
@@ -66,7 +66,7 @@ fn is_pair(genes: Str, one: Str, other: Str) -> Bool {
   genes == "{one} + {other}." or genes == "{other} + {one}."
 }
 
-fn every_look(flower: Flower) -> List<Plant> {
+fn every_blend(flower: Flower) -> List<Plant> {
   var plants = List<Plant>()
   for pigment in Pigment.all.flat_map(one => Pigment.all.map(other => (one, other))) {
     for cut in Cut.all.flat_map(one => Cut.all.map(other => (one, other))) {
@@ -84,7 +84,7 @@ fn every_wish() -> List<Wish> {
 
 test "in any garden, a plant wins a rosette exactly when it fits the judges' words" {
   set_time_limit(5m)
-  plants = all_flowers().flat_map(every_look)
+  plants = all_flowers().flat_map(every_blend)
   for wish in every_wish() {
     (label, tip) = (wish.label(), wish.tip())
     var winners = 0

@@ -1,8 +1,8 @@
 // Works out from the outlines which organs are left in sight, once all of them have been painted.
+import ./blends { Edge }
 import ./bloom { outline }
 import ./drawing { Part }
 import ./flower { Flower }
-import ./looks { Edge }
 import ./signals { Organ }
 
 pub fn numbers_in(text: Str) -> List<F64> {
