@@ -10,21 +10,21 @@
   --ink: #0e1c17;
   --cream: #f6efdc;
   --faint: #aec0b1;
-  --gold: #f0c75e;
+  --gold: var(--primary);
   --alarm: #ffa392;
   --line: #ffffff1f;
 }
 
 .dark {
-  --background: #0e1c17;
-  --foreground: #f6efdc;
+  --background: var(--ink);
+  --foreground: var(--cream);
   --card: #172b23;
-  --popover: #172b23;
+  --popover: var(--card);
   --muted: #21382e;
   --secondary: #29453a;
   --accent: #315243;
   --border: #31493e;
-  --muted-foreground: #aec0b1;
+  --muted-foreground: var(--faint);
 }
 
 body { min-height: 100dvh; background: radial-gradient(70rem 36rem at 35% 4rem, #214234, transparent) no-repeat var(--ink); }
@@ -32,7 +32,10 @@ h1, h2, h3, p { margin: 0; }
 h1, h2, h3 { font-family: var(--font-heading); font-weight: 500; letter-spacing: 0; }
 h2 { font-size: 1.35rem; }
 
-[role="tabpanel"] { border-radius: 14px; outline-color: #f0c75e55; }
+/* Every list here is a row or a grid of things, and none is prose. */
+ul, ol { margin: 0; padding: 0; list-style: none; }
+
+[role="tabpanel"] { border-radius: 14px; outline-color: color-mix(in srgb, var(--gold) 33.3%, transparent); }
 
 /* A button can show between two toasts, or past a toast's corner. */
 .toasts { pointer-events: none; }

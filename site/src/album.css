@@ -1,5 +1,5 @@
-.album { display: grid; grid-template-columns: repeat(auto-fill, minmax(min(11.5rem, 42vw), 1fr)); gap: 0.75rem; margin: 1rem 0 0; padding: 0; list-style: none; text-align: center; }
-li { display: flex; flex-direction: column; gap: 0.2rem; margin: 0; }
+.album { display: grid; grid-template-columns: repeat(auto-fill, minmax(min(11.5rem, 42vw), 1fr)); gap: 0.75rem; margin-top: 1rem; text-align: center; }
+li { display: flex; flex-direction: column; gap: 0.2rem; }
 h3 { font-size: 1.2rem; }
 h3::first-letter { text-transform: uppercase; }
 li .hint { font-size: 0.78rem; line-height: 1.35; }

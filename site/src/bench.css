@@ -2,16 +2,13 @@
   --head-size: 8.6rem;
   display: grid;
   grid-template-columns: repeat(5, minmax(0, 1fr));
-  margin: 0;
-  padding: 0;
   outline: none;
-  list-style: none;
   text-align: center;
 }
 
 .bench:focus-visible { outline: 2px solid var(--gold); }
 .bench, li { border-radius: 10px; }
-li { display: flex; flex-direction: column; margin: 0; }
+li { display: flex; flex-direction: column; }
 
 .stand { position: relative; height: calc(var(--head-size) + 3.9rem); margin-bottom: 0.4rem; }
 

@@ -5,7 +5,6 @@ h2 { font-size: 1.6rem; font-style: italic; }
 .variety { font-size: 0.875rem; }
 .prize { display: flex; gap: 0.3rem; justify-content: center; align-items: center; color: var(--gold); font-size: 0.83rem; }
 
-.genes { display: grid; gap: 0.25rem; margin: 0; padding: 0; list-style: none; font-size: 0.83rem; }
-.genes li { margin: 0; }
+.genes { display: grid; gap: 0.25rem; font-size: 0.83rem; }
 em { color: var(--signal); font-style: normal; }
 .blends { color: var(--faint); }

@@ -1,5 +1,4 @@
-ul { margin: 1rem 0 0; padding: 0; list-style: none; }
-li { margin: 0; }
+ul { margin-top: 1rem; }
 
 .primer { display: grid; grid-template-columns: repeat(auto-fit, minmax(13rem, 1fr)); gap: 1rem 1.5rem; padding-top: 1rem; border-top: 1px solid var(--line); color: var(--faint); font-size: 0.875rem; }
 .primer h3 { display: flex; gap: 0.4rem; align-items: center; margin-bottom: 0.2rem; color: var(--gold); font-size: 1.15rem; }

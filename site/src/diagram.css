@@ -2,13 +2,10 @@
   display: grid;
   grid-template-columns: repeat(7, minmax(0, 1fr));
   min-height: 12.2rem;
-  margin: 0;
-  padding: 0;
-  list-style: none;
   text-align: center;
 }
 
-.diagram li { display: flex; flex-direction: column; margin: 0; padding-block: 0.2rem; border-radius: 6px; }
+.diagram li { display: flex; flex-direction: column; padding-block: 0.2rem; border-radius: 6px; }
 .diagram li:nth-child(odd) { background: #ffffff0a; }
 small { margin-bottom: 0.2rem; font-size: 0.7rem; color: var(--faint); }
 
@@ -21,8 +18,8 @@ small { margin-bottom: 0.2rem; font-size: 0.7rem; color: var(--faint); }
 .band .no-ring { position: absolute; top: 0.1rem; left: calc(100% + 0.2rem); }
 .with-margin { margin-right: 1.05rem; }
 
-.key { --signal: var(--faint); display: flex; flex-wrap: wrap; gap: 0 0.8rem; justify-content: center; margin: 0; padding: 0; list-style: none; font-size: 0.7rem; color: var(--faint); }
-.key li { display: flex; gap: 0.3rem; align-items: center; margin: 0; }
+.key { --signal: var(--faint); display: flex; flex-wrap: wrap; gap: 0 0.8rem; justify-content: center; font-size: 0.7rem; color: var(--faint); }
+.key li { display: flex; gap: 0.3rem; align-items: center; }
 .dots { width: 0.95rem; }
 
 .listed { font-size: 0.72rem; line-height: 1.15; color: var(--faint); }

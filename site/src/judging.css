@@ -1,7 +1,13 @@
-.wishes { display: grid; grid-template-columns: 1.15fr 1fr 1fr; gap: 0.5rem; margin: 0; padding: 0; list-style: none; }
-.wishes li { display: flex; gap: 0.6rem; align-items: center; margin: 0; padding: 0.4rem 0.8rem; border: 1px solid var(--line); border-radius: 10px; font-size: 0.875rem; line-height: 1.3; }
+.wishes { display: grid; grid-template-columns: 1.15fr 1fr 1fr; gap: 0.5rem; }
+.wishes li { display: flex; gap: 0.6rem; align-items: center; padding: 0.4rem 0.8rem; border: 1px solid var(--line); border-radius: 10px; font-size: 0.875rem; line-height: 1.3; }
 .wishes small { display: block; color: var(--faint); font-size: 0.72rem; }
-.wishes .current { border-color: #f0c75e88; background: #f0c75e14; color: var(--gold); }
+
+.wishes .current {
+  border-color: color-mix(in srgb, var(--gold) 53.3%, transparent);
+  background: color-mix(in srgb, var(--gold) 7.8%, transparent);
+  color: var(--gold);
+}
+
 .wishes :global(svg) { flex: none; width: 1.5rem; height: 1.5rem; }
 
 .verdict { width: 25rem; text-align: center; }
@@ -17,6 +23,7 @@ dd { margin: 0; }
 .total > * { color: var(--gold); font: 1.3rem var(--font-heading); }
 
 .rosette { position: absolute; right: -2rem; bottom: 1.5rem; width: 4.4rem; rotate: 10deg; }
+.rosette circle { fill: var(--gold); }
 .rosette text { fill: #4a3105; font: 700 17px var(--font-heading); }
 
 @media (prefers-reduced-motion: no-preference) {

@@ -84,7 +84,7 @@ view Rosette() {
         transform="rotate({pleat * 15})"
       />
     }
-    <circle r="18" fill="#f0c75e" stroke="#fff1c2" stroke-width="2"/>
+    <circle r="18" stroke="#fff1c2" stroke-width="2"/>
     <text y="5.5" text-anchor="middle">"1st"</text>
   </svg>
 }

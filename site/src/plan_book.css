@@ -11,8 +11,8 @@ h5 { margin: 0; font: 1.05rem var(--font-heading); }
 .mine, .chance, .points { font-size: 0.85rem; }
 .won { color: var(--gold); }
 
-ul { display: grid; grid-template-columns: repeat(auto-fit, minmax(8rem, 1fr)); gap: 0.4rem; margin: 0; padding: 0; list-style: none; }
-li { position: relative; margin: 0; padding: 0.5rem 0.3rem; border-radius: 10px; background: #0003; font-size: 0.78rem; line-height: 1.35; text-align: center; }
+ul { display: grid; grid-template-columns: repeat(auto-fit, minmax(8rem, 1fr)); gap: 0.4rem; }
+li { position: relative; padding: 0.5rem 0.3rem; border-radius: 10px; background: #0003; font-size: 0.78rem; line-height: 1.35; text-align: center; }
 li:has(.winner) { box-shadow: inset 0 0 0 1px var(--gold); }
 .picture { width: 5.6rem; margin: 0.9rem auto 0; }
 .role { position: absolute; top: 0.35rem; left: 0.35rem; display: flex; gap: 0.15rem; align-items: center; padding-inline: 0.35rem; border-radius: 3px; background: var(--cream); color: var(--ink); font-size: 0.72rem; }

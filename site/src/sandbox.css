@@ -11,12 +11,11 @@ figcaption { margin-top: 0.75rem; }
   grid-template-columns: repeat(4, 1fr);
   padding: 0.8rem 0;
   border-block: 1px solid var(--line);
-  list-style: none;
   font-size: 0.8rem;
   text-align: center;
 }
 
-.recipes li { display: grid; grid-template-rows: 1fr auto auto; gap: 0.25rem; margin: 0; }
+.recipes li { display: grid; grid-template-rows: 1fr auto auto; gap: 0.25rem; }
 
 @media (width < 62rem) {
   .sandbox { grid-template-columns: minmax(0, 1fr); gap: 1rem; }

@@ -3,14 +3,12 @@
   display: grid;
   grid-template-columns: repeat(auto-fill, minmax(9.2rem, 1fr));
   gap: 0.5rem;
-  margin: 0.5rem 0 0;
-  padding: 0;
+  margin-top: 0.5rem;
   outline: none;
-  list-style: none;
   text-align: center;
 }
 
-li { position: relative; display: flex; flex-direction: column; margin: 0; padding: 0.5rem 0.25rem; border-radius: 10px; background: #0003; }
+li { position: relative; display: flex; flex-direction: column; padding: 0.5rem 0.25rem; border-radius: 10px; background: #0003; }
 
 /* The label is drawn over the flower, but its tooltip's box is under it, so the flower gets the press. */
 .tag { position: absolute; top: 0.4rem; left: 0.4rem; }
