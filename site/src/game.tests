@@ -1,11 +1,41 @@
 import test_tabs { BrowserTab, css, open_tab, wait }
 import ./genome { Genome }
-import ./helpers { buttons_of, clear_bench, go_to_show, open_window, raise_seedlings, start_cross }
+import ./helpers {
+  buttons_of, clear_bench, go_to_show, names_in, open_window, raise_seedlings, start_cross,
+}
 import ./save_helpers {
   heirloom, load_game, save_of, saved_journal, sown_garden, spring_garden, store_save,
 }
 
 with test_tabs
+
+test "README.md's first year runs as shown, whether or not the pod has a green eye" {
+  set_time_limit(3m)
+  tab = open_tab("/")
+  var totals = Set<Int>()
+  for _ in 0..30 {
+    expect tab.texts(css(".wishes .current span")) == ["Any bloom with 40+ petals"]
+    for button in ["Mabel as mother", "Albert as father"] { tab.click(button) }
+    expect tab.is_visible("25% green eye")
+    for button in ["Sow 8 seeds", "Open them now"] { tab.click(button) }
+    expect names_in(tab, "tray")[8..] == ["Thimble"]
+    expect tab.attribute(css(".tag"), "data-tip") == "From the vicar"
+    tab.click("Keep Thimble")
+    expect tab.is_visible("Go to the show for 36 points")
+
+    green_eyes = tab.texts(css(".tray li:has(.contender) h3"))
+    expect tab.texts(css(".tray li:has(.contender) .facts")).all(it => it == "44 petals · sterile")
+    if green_eyes.first() is some(name) { tab.click("Keep {name}") }
+    points = if green_eyes.is_empty() { 36 } else { 230 }
+    for button in ["Go to the show for {points} points", "On to year 2"] { tab.click(button) }
+    expect tab.texts(css(".standing dd")) == ["2 of 10", "{points}"]
+    totals.add(points)
+    if totals.size == 2 { break }
+    for button in ["Start over", "This garden again"] { tab.click(button) }
+  }
+
+  expect totals.size == 2
+}
 
 test "a reload keeps the same seedlings, bench and looks" {
   tab = open_tab("/")
